@@ -1,0 +1,24 @@
+import ./helpers { street }
+
+test "a street is written as it was read" {
+  text = """
+    ## 1. vv 2. 3.
+    >@ >. E> >> ^^
+    .. <. Sv N. W<
+    """
+  expect write_traffic(street(text)) == text
+}
+
+test "a malformed street isn't read" {
+  expect read_traffic("") is none
+  expect read_traffic(">> >.") is none
+  expect read_traffic(">@ >@") is none
+  expect read_traffic(">@ ?.") is none
+  expect read_traffic(">@ >") is none
+  expect read_traffic(">@ >.\n##") is none
+  expect read_traffic("#@ >.") is none
+  expect read_traffic(">@ .>") is none
+}
+
+expect read_route("^.<") == some([:go(:north), :wait, :go(:west)])
+expect read_route("^x") is none

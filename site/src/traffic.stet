@@ -1,0 +1,139 @@
+// How the rider and the taxis move. Nothing here knows about the clock or the food.
+import ./streets { Heading, Spot, Streets }
+
+// The heading is the arrow on the taxi's roof.
+pub data Taxi { spot: Spot, heading: Heading }
+
+pub type Move = wait | go(Heading)
+
+pub const all_moves: List<Move> = [:wait, :go(:north), :go(:east), :go(:south), :go(:west)]
+
+// A snapshot of the street. A taxi keeps its place in the list from one snapshot to the next.
+pub type Traffic {
+  pub readonly streets: Frozen<Streets>,
+  pub readonly rider: Spot,
+  pub readonly taxis: List<Taxi>,
+}
+  // Nothing ever overlaps the rider or another vehicle.
+  claim every taxi in @taxis { taxi.spot != @rider }
+  claim every i in 0..@taxis.size {
+    every j in 0..@taxis.size { i == j or @taxis[i].spot != @taxis[j].spot }
+  }
+  // Taxis stay on the road, and the rider stays out of the walls.
+  claim every taxi in @taxis { @streets.ground(taxi.spot).is_road() }
+  claim @streets.ground(@rider) is not :building
+
+// Returns none if anyone would start in a wall or on top of someone else.
+pub fn Traffic.of(take streets: Streets, rider: Spot, taxis: [Taxi]) -> Traffic? {
+  if streets.ground(rider) is :building { return none }
+  for i, taxi in taxis {
+    if taxi.spot == rider or not streets.ground(taxi.spot).is_road() { return none }
+    if taxis[..i].any(earlier => earlier.spot == taxi.spot) { return none }
+  }
+
+  Traffic { streets: Frozen.of(streets), rider, taxis: copy taxis }
+}
+
+pub fn Traffic.has_taxi(self, spot: Spot) -> Bool { @taxis.any(taxi => taxi.spot == spot) }
+
+// A gap is a square of road with nobody in it.
+pub fn Traffic.is_gap(self, spot: Spot) -> Bool {
+  @streets.ground(spot).is_road() and spot != @rider and not @has_taxi(spot)
+}
+
+// Returns the square that a taxi's arrow points to.
+pub fn Traffic.ahead(self, taxi: Taxi) -> Spot { @streets.next(taxi.spot, taxi.heading) }
+
+// Returns the square that a move aims at, whether or not it's free.
+pub fn Traffic.target(self, move: Move) -> Spot {
+  match move {
+    :wait => @rider
+    :go(heading) => @streets.next(@rider, heading)
+  }
+}
+
+// The rider may go any way, even against the arrows, but only into an empty square.
+pub fn Traffic.allows(self, move: Move) -> Bool {
+  target = @target(move)
+  @streets.ground(target) is not :building and not @has_taxi(target)
+}
+
+// Plays one turn: the rider moves, and then the taxis creep. It's none if the move is blocked.
+pub fn Traffic.after(self, move: Move) -> Traffic? {
+  claim (result is none) == not @allows(move)
+  claim if result is some(next) {
+    @with_rider_moved(move) is some(snapshot) and follows_the_rules(snapshot, next)
+  }
+
+  (try @with_rider_moved(move)).crept()
+}
+
+// Returns the snapshot that the taxis decide from.
+pub fn Traffic.with_rider_moved(self, move: Move) -> Traffic? {
+  claim if result is some(next) { next.rider == @target(move) and next.taxis == @taxis }
+
+  if not @allows(move) { return none }
+  Traffic { ..self, rider: @target(move) }
+}
+
+// Every taxi decides from this one snapshot, so a square that's left stays empty for a turn. That's
+// what makes a gap travel backward.
+fn Traffic.crept(self) -> Traffic {
+  claim follows_the_rules(self, result)
+
+  Traffic { ..self, taxis: @taxis.map(taxi => if @will_roll(taxi) { @rolled(taxi) } else { taxi }) }
+}
+
+pub fn Traffic.will_roll(self, taxi: Taxi) -> Bool {
+  @is_gap(@ahead(taxi)) and not @taxis.any(rival => @gives_way(taxi, rival))
+}
+
+fn Traffic.gives_way(self, taxi: Taxi, rival: Taxi) -> Bool {
+  square = @ahead(taxi)
+  @ahead(rival) == square and @rank(rival, square) < @rank(taxi, square)
+}
+
+// The lowest rank gets a contested square. That's the marked heading, and the others follow it
+// clockwise, so that there's never a tie.
+fn Traffic.rank(self, taxi: Taxi, square: Spot) -> Int {
+  match @streets.ground(square) {
+    :crossing(marked) | :lane(marked) => marked.turns_to(taxi.heading)
+    else => 0
+  }
+}
+
+// A taxi takes on the arrow of the lane that it enters, and goes straight over a crossing.
+fn Traffic.rolled(self, taxi: Taxi) -> Taxi {
+  spot = @ahead(taxi)
+  Taxi { spot, heading: if @streets.ground(spot) is :lane(arrow) { arrow } else { taxi.heading } }
+}
+
+// The brief's rules for the taxis, worded without the code that carries them out.
+spec fn follows_the_rules(before: Traffic, after: Traffic) -> Bool {
+  after.streets == before.streets
+    and after.rider == before.rider
+    and after.taxis.size == before.taxis.size
+    and every i, taxi in before.taxis {
+      stays_or_creeps(before, taxi, after.taxis[i])
+        and takes_its_priority(before, taxi, after.taxis[i])
+        and leaves_no_room(before, taxi, after)
+    }
+}
+
+// A taxi stays as it is, or follows its arrow for one square, into one that was already empty.
+spec fn stays_or_creeps(before: Traffic, taxi: Taxi, later: Taxi) -> Bool {
+  later == taxi or (later.spot == before.ahead(taxi) and before.is_gap(later.spot))
+}
+
+// A taxi in the marked lane always gets an empty crossing, and goes straight on.
+spec fn takes_its_priority(before: Traffic, taxi: Taxi, later: Taxi) -> Bool {
+  square = before.ahead(taxi)
+  has_priority = before.streets.ground(square) == :crossing(taxi.heading)
+  not (has_priority and before.is_gap(square))
+    or (later.spot == square and later.heading == taxi.heading)
+}
+
+// Any gap that a taxi points at is filled, by that taxi or by a rival.
+spec fn leaves_no_room(before: Traffic, taxi: Taxi, after: Traffic) -> Bool {
+  not before.is_gap(before.ahead(taxi)) or after.has_taxi(before.ahead(taxi))
+}

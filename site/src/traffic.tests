@@ -1,0 +1,62 @@
+import ./helpers { moves, street }
+import ./notation { write_traffic }
+
+fn played(start: Str, route: Str) -> Text {
+  var traffic = street(start)
+  for move in moves(route) { traffic = traffic.after(move) else return "blocked" }
+  write_traffic(traffic)
+}
+
+test "a gap travels backward one square a turn, and comes round at the edge" {
+  start = ">> >> >. >>\n.@ ## ## ##"
+  expect played(start, ".") == ">> >. >> >>\n.@ ## ## ##"
+  expect played(start, "..") == ">. >> >> >>\n.@ ## ## ##"
+  expect played(start, "...") == ">> >> >> >.\n.@ ## ## ##"
+}
+
+test "a gap travels round a corner, and the taxi's arrow turns" {
+  start = ">> v. .@\n^^ << ##"
+  expect played(start, ".") == ">. vv .@\n^^ << ##"
+  expect played(start, "..") == ">> vv .@\n^. << ##"
+}
+
+test "the taxi behind takes the square that the rider leaves" {
+  expect played(">> >> >@ >. >>", ">") == ">> >. >> >@ >>"
+}
+
+test "the rider can't ride into a taxi or a wall, but can ride against the arrows" {
+  start = ">. >@ >>\n## ## ##"
+  expect played(start, ">") == "blocked"
+  expect played(start, "v") == "blocked"
+  expect played(start, "<") == ">@ >. >>\n## ## ##"
+}
+
+test "gaps collect in front of a rider who waits" {
+  expect played(">> >@ >> >. >> >.", "....") == ">> >@ >. >. >> >>"
+}
+
+test "taxis keep out of alleys and doorways" {
+  start = ">> .. >> 1. .@"
+  expect played(start, ".") == start
+}
+
+test "a contested crossing goes to the marked lane, whichever that is" {
+  expect played(".@ vv ##\n>> E. >>\n## vv ##", ".") == ".@ vv ##\n>. E> >>\n## vv ##"
+  expect played(".@ vv ##\n>> S. >>\n## vv ##", ".") == ".@ v. ##\n>> Sv >>\n## vv ##"
+}
+
+test "holding up the priority lane releases the crossing street" {
+  start = """
+    ## ## vv ## ##
+    >> >. E> >. >>
+    ## .@ v. ## ##
+    ## ## vv ## ##
+    """
+  expect played(start, "......").lines()[0] == "## ## vv ## ##"
+  expect played(start, "^.") == """
+    ## ## v. ## ##
+    >> >@ Ev >> >>
+    ## .. v. ## ##
+    ## ## vv ## ##
+    """
+}
