@@ -73,7 +73,7 @@ pub fn Traffic.with_rider_moved(self, move: Move) -> Traffic? {
   claim if result is some(next) { next.rider == @target(move) and next.taxis == @taxis }
 
   if not @allows(move) { return none }
-  Traffic { ..self, rider: @target(move) }
+  Traffic { ..copy self, rider: @target(move) }
 }
 
 // Every taxi decides from this one snapshot, so a square that's left stays empty for a turn. That's

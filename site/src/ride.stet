@@ -1,0 +1,96 @@
+// A delivery in progress: the traffic, the clock and the three orders.
+import ./streets { Dish }
+import ./traffic { Move, Traffic }
+
+// Times are counted in moves. An order may arrive on its deadline, but no later.
+pub data Order { dish: Dish, deadline: Int, arrival: Int? = none }
+
+pub type Status = riding | delivered | cold
+
+pub type Ride {
+  pub readonly traffic: Traffic,
+  pub readonly orders: List<Order>,
+  pub readonly clock: Int,
+}
+  claim @clock >= 0
+  claim @orders.size == 3 and every i, order in @orders { Int(order.dish) == i }
+  // No order is ever counted as delivered after its deadline.
+  claim every order in @orders {
+    if order.arrival is some(time) { time <= order.deadline and time <= @clock }
+  }
+
+pub fn Ride.new(take traffic: Traffic, deadline_of: fn(Dish) -> Int) -> Ride {
+  claim result.clock == 0 and result.orders.all(order => order.arrival is none)
+
+  Ride {
+    traffic,
+    orders: Dish.all.map(dish => Order { dish, deadline: deadline_of(dish) }),
+    clock: 0,
+  }
+}
+
+pub fn Ride.order(self, dish: Dish) -> Order { @orders[Int(dish)] }
+
+// An order is cold once there's no move left in which to deliver it.
+pub fn Ride.is_cold(self, order: Order) -> Bool {
+  order.arrival is none and @clock >= order.deadline
+}
+
+pub fn Ride.status(self) -> Status {
+  claim (result == :delivered)
+    == every order in @orders { order.arrival is some(time) and time <= order.deadline }
+
+  if @orders.all(order => order.arrival is not none) { return :delivered }
+  if @orders.any(order => @is_cold(order)) { :cold } else { :riding }
+}
+
+// Plays one move. It's none if the move is blocked, or the ride is over.
+pub fn Ride.after(self, move: Move) -> Ride? {
+  claim (result is not none) == (@status() == :riding and @traffic.allows(move))
+  claim if result is some(next) {
+    next.clock == @clock + 1 and @traffic.after(move) == some(next.traffic)
+  }
+
+  // An order is handed over when the rider first reaches its doorway, and nothing else changes it.
+  claim if result is some(next) {
+    every i, order in @orders {
+      is_at_door = next.traffic.streets.ground(next.traffic.rider) == :doorway(order.dish)
+      if is_at_door and order.arrival is none {
+        next.orders[i] == Order { ..order, arrival: next.clock }
+      } else {
+        next.orders[i] == order
+      }
+    }
+  }
+
+  if @status() != :riding { return none }
+  traffic = try @traffic.after(move)
+  clock = @clock + 1
+  var orders = copy @orders
+  if traffic.streets.ground(traffic.rider) is :doorway(dish) and @order(dish).arrival is none {
+    orders[Int(dish)].arrival = clock
+  }
+
+  Ride { traffic, orders, clock }
+}
+
+// Plays a whole route, by the same function that the player's moves go through.
+pub fn Ride.replayed(self, route: [Move]) -> Ride? {
+  claim result == @after_each(route)
+
+  var ride = self
+  for i, move in route {
+    invariant ride.after_each(route[i..]) == @after_each(route)
+
+    ride = try ride.after(move)
+  }
+
+  ride
+}
+
+pub spec fn Ride.after_each(self, route: [Move]) -> Ride? {
+  decreases route.size
+
+  first = route.first() else return self
+  (try @after(first)).after_each(route[1..])
+}
