@@ -63,3 +63,8 @@ pub fn Streets.spots(self) -> List<Spot> {
 
   spots
 }
+
+pub fn Streets.area(self) -> Int { @width * @height() }
+
+// Returns a square's position in `spots`.
+pub fn Streets.index(self, spot: Spot) -> Int { spot.y * @width + spot.x }
