@@ -1,4 +1,5 @@
 import ./notation
+import ./streets { Dish, Heading, Spot, Streets }
 import ./traffic { Move, Traffic }
 
 pub fn street(text: Str) -> Traffic { notation.read_traffic(text) else panic("not a street") }
@@ -8,4 +9,39 @@ pub fn moves(text: Str) -> List<Move> { notation.read_route(text) else panic("no
 // An empty street, where the route "^v>>^v>>^" delivers at moves 1, 5 and 9.
 pub fn three_doors() -> Traffic {
   street("1. ## 2. ## 3. ##\n>@ >. >. >. >. ##\n## ## ## ## ## ##")
+}
+
+// The headings in which traffic can arrive at a square.
+fn feeders(streets: Streets, spot: Spot) -> List<Heading> {
+  Heading.all.filter(heading => {
+    var from = streets.next(spot, heading.opposite())
+    while streets.ground(from) is :crossing(_) and from != spot {
+      from = streets.next(from, heading.opposite())
+    }
+
+    streets.ground(from) == :lane(heading)
+  })
+}
+
+// Lanes meet only at crossings, each crossing marks one of its two lanes, no lane ends, and each
+// dish has one doorway, with one way in.
+pub fn expect_sound_map(streets: Streets) {
+  for spot in streets.spots() {
+    arriving = feeders(streets, spot)
+    match streets.ground(spot) {
+      :lane(arrow) => {
+        expect arriving.size == 1 and streets.ground(streets.next(spot, arrow)).is_road()
+      }
+      :crossing(priority) => expect arriving.size == 2 and arriving.has(priority)
+      :doorway(_) => {
+        expect Heading.all.count(way => streets.ground(streets.next(spot, way)) is not :building)
+          == 1
+      }
+      else => continue
+    }
+  }
+
+  for dish in Dish.all {
+    expect streets.spots().count(spot => streets.ground(spot) == :doorway(dish)) == 1
+  }
 }
