@@ -10,11 +10,63 @@
   --rider: #ff4f9a;
   --gap-ring: #5fdcff;
   --priority: #3ddc8c;
+  --panel: #22244a;
+  --panel-lit: #30336a;
+  --quiet: #b1b5da;
   --turn-time: 220ms;
 }
-
-body { background: #12132a; }
 
 .noodles { --dish: #bb9bff; }
 .pizza { --dish: #ff8f5e; }
 .dumplings { --dish: #b9ec6b; }
+
+html { background: radial-gradient(120% 90% at 30% 0%, #1d1c42, #0f1024) fixed #0f1024; }
+body { background: none; }
+
+/* The map is as large as the window's height allows. The tallest maps are 1.21 times as wide as high. */
+.page {
+  --map-width: max(24rem, (100dvh - 8.2rem) * 1.21);
+  max-width: calc(var(--map-width) + 24.5rem);
+  margin: 0 auto;
+  padding: 0 1rem;
+  background: none;
+  outline: none;
+}
+
+.page > header { display: flex; gap: 0.3rem; align-items: center; height: 4.2rem; }
+h1 { margin: 0 auto 0 0; font-size: 1.7rem; font-weight: 900; font-style: italic; color: var(--taxi); white-space: nowrap; }
+h1 em { margin-left: 0.1em; padding: 0.05em 0.45em 0.1em 0.35em; border: 2px dashed; border-radius: 1em; color: var(--gap-ring); }
+
+main {
+  display: grid;
+  grid-template: "stage title" auto "stage tip" auto "stage tickets" auto "stage buttons" 1fr / minmax(0, 1fr) 21rem;
+  gap: 0.9rem 1.5rem;
+  align-items: start;
+}
+.stage { grid-area: stage; }
+.tickets { grid-area: tickets; }
+.buttons { grid-area: buttons; }
+.map { position: relative; }
+.commentary { min-height: 1.5em; margin: 0.7rem 0 0; font-size: 1.1rem; text-align: center; }
+.tip { grid-area: tip; margin: 0; color: var(--quiet); }
+
+.title { grid-area: title; display: flex; gap: 1rem; justify-content: space-between; align-items: end; }
+.title hgroup { display: block; }
+.title h2 { margin: 0; font-size: 1.45rem; line-height: 1.2; }
+.title p, .score dt { margin: 0; color: var(--quiet); font-size: 0.72rem; letter-spacing: 0.08em; text-transform: uppercase; }
+.score { display: flex; gap: 0.9rem; margin: 0; text-align: right; }
+.score div { display: block; }
+.score dd { margin: 0; font-size: 1.45rem; font-weight: 700; line-height: 1.2; font-variant-numeric: tabular-nums; }
+
+@media (width < 800px) {
+  .page { max-width: 36rem; padding: 0 0.6rem 1rem; }
+  .page > header { height: 3.3rem; }
+  h1 { font-size: 1.25rem; }
+  main { grid-template: "title" "tickets" "stage" "buttons" "tip" / minmax(0, 1fr); gap: 0.55rem; }
+  .title h2, .score dd { font-size: 1.15rem; }
+  .commentary { margin-top: 0.45rem; font-size: 0.9rem; }
+}
+
+@media (prefers-reduced-motion: reduce) {
+  * { animation-duration: 0s !important; animation-delay: 0s !important; transition: none !important; }
+}

@@ -1,6 +1,86 @@
-import test_tabs { css, open_tab }
+import test_tabs { css, open_tab, role }
+import ./player { commentary, dues, ride, rider_at, score }
 
-test "the page draws the first level" with test_tabs {
+with test_tabs
+
+// The first level's route delivers on moves 3, 7 and 12, and the deadlines are 12 moves later.
+const first_route = "..>.<<v^<<<v"
+
+test "the page opens on the first level, with nothing to undo" {
   tab = open_tab("/")
   expect tab.count(css(".taxi")) == 20 and tab.count(css(".gap")) == 6
+  expect dues(tab) == ["15 moves left", "19 moves left", "24 moves left"]
+  expect score(tab) == ["0", "12"]
+  expect tab.is_disabled("Undo") and tab.is_disabled("Restart")
+}
+
+test "the tickets and the doorways count down, and a delivery stops its count" {
+  tab = open_tab("/")
+  ride(tab, "..>")
+  expect commentary(tab) == "Noodles delivered!"
+  ride(tab, ".")
+  expect dues(tab) == ["✓ on move 3", "15 moves left", "20 moves left"]
+  expect tab.texts(css(".doorway.pizza text")) == ["15"]
+  expect tab.texts(css(".doorway.dumplings text")) == ["20"]
+  expect tab.count(css(".doorway.noodles .tick")) == 1
+}
+
+test "the buttons and the letter keys ride as the arrow keys do" {
+  tab = open_tab("/")
+  expect tab.count(css(".pad .open")) == 3
+  tab.click("Left")
+  expect rider_at(tab, 6, 5)
+  tab.press("s")
+  expect rider_at(tab, 6, 6)
+
+  // The focus is still on Left, which Space mustn't press as well.
+  tab.press("space")
+  tab.click("Wait")
+  expect rider_at(tab, 6, 6) and score(tab)[0] == "4"
+}
+
+test "a blocked move says why, and costs nothing" {
+  tab = open_tab("/")
+  ride(tab, "^")
+  expect commentary(tab) == "There's a taxi in the way."
+  ride(tab, "v")
+  expect commentary(tab) == "That's a wall."
+  expect score(tab)[0] == "0" and tab.is_disabled("Undo")
+}
+
+test "a rider who's boxed in is told to wait" {
+  tab = open_tab("/")
+  ride(tab, "<v.")
+  expect commentary(tab) == "You're boxed in. Wait for a gap."
+}
+
+test "Undo takes back one move and its delivery, and Restart takes back all" {
+  tab = open_tab("/")
+  start = tab.screen()
+  ride(tab, "..>")
+  tab.press("z")
+  expect rider_at(tab, 7, 5) and dues(tab)[0] == "13 moves left"
+  tab.click("Restart")
+  tab.press("z")
+  expect tab.screen() == start
+}
+
+test "finishing on par earns three stars, and no more moves are taken" {
+  tab = open_tab("/")
+  ride(tab, first_route + "^.")
+  expect tab.is_visible("12 moves, and there's no faster way.")
+  expect tab.is_visible(role(:img, "3 of 3 stars"))
+  expect score(tab)[0] == "12"
+}
+
+test "the food goes cold on its deadline, and Undo warms it up" {
+  tab = open_tab("/")
+  ride(tab, ".".repeat(14))
+  expect dues(tab)[0] == "1 move left" and tab.count(css(".outcome")) == 0
+  ride(tab, "...")
+  expect tab.is_visible("The noodles went cold")
+  expect dues(tab) == ["Cold", "4 moves left", "9 moves left"]
+  tab.press("z")
+  ride(tab, ">")
+  expect dues(tab)[0] == "✓ on move 15" and tab.count(css(".outcome")) == 0
 }

@@ -1,0 +1,39 @@
+// The keyboard. The same list feeds the keys and the help sheet.
+import widgets/shortcuts { Command }
+import ./game
+import ./traffic { Move }
+
+pub type Action = play(Move) | take_back | start_over
+
+pub const commands: List<Command<Action>> = [
+  Command { id: :play(:go(:north)), label: "Ride up", keys: "up" },
+  Command { id: :play(:go(:south)), label: "Ride down", keys: "down" },
+  Command { id: :play(:go(:west)), label: "Ride left", keys: "left" },
+  Command { id: :play(:go(:east)), label: "Ride right", keys: "right" },
+  Command { id: :play(:wait), label: "Wait", keys: "space" },
+  Command { id: :take_back, label: "Undo", keys: "z" },
+  Command { id: :start_over, label: "Restart", keys: "r" },
+]
+
+// These work too, but would only clutter the help sheet.
+const aliases: List<Command<Action>> = [
+  Command { id: :play(:go(:north)), label: "Ride up", keys: "w" },
+  Command { id: :play(:go(:south)), label: "Ride down", keys: "s" },
+  Command { id: :play(:go(:west)), label: "Ride left", keys: "a" },
+  Command { id: :play(:go(:east)), label: "Ride right", keys: "d" },
+  Command { id: :take_back, label: "Undo", keys: "mod+z" },
+]
+
+var listener = shortcuts.Listener()
+
+pub fn press(key: KeyEvent) {
+  action = @listener.press(key, commands + aliases) else return
+
+  // A key that's held down a little too long shouldn't use up the clock.
+  if key.repeat and action != :take_back { return }
+  match action {
+    :play(move) => game.play(move)
+    :take_back => game.take_back()
+    :start_over => game.start_over()
+  }
+}

@@ -1,0 +1,37 @@
+// The buttons for riding, and for taking a move back.
+import icons { Icon }
+import widgets/shortcuts { KeyCaps }
+import ../game
+import ../traffic { Move }
+
+pub view Controls() {
+  <div class="controls">
+    <div class="pad" role="group" aria-label="Ride">
+      <PadButton move={:go(:north)} label="Up"><Icon name={icons.arrow_up}/></PadButton>
+      <PadButton move={:go(:west)} label="Left"><Icon name={icons.arrow_left}/></PadButton>
+      <PadButton move={:wait} label="Wait">"Wait"</PadButton>
+      <PadButton move={:go(:east)} label="Right"><Icon name={icons.arrow_right}/></PadButton>
+      <PadButton move={:go(:south)} label="Down"><Icon name={icons.arrow_down}/></PadButton>
+    </div>
+    <div class="tools">
+      <button aria-label="Undo" disabled={not game.can_undo} on.click={game.take_back()}>
+        <Icon name={icons.undo_2}/>"Undo"<KeyCaps keys="z"/>
+      </button>
+      <button aria-label="Restart" disabled={not game.can_undo} on.click={game.start_over()}>
+        <Icon name={icons.rotate_ccw}/>"Restart"<KeyCaps keys="r"/>
+      </button>
+    </div>
+  </div>
+}
+
+// A blocked move's button stays enabled, so that it keeps the focus and can say what's in the way.
+view PadButton(move: Move, label: Str, children: view()) {
+  <button
+    class={if move is :go(heading) { heading.name } else { "wait" }}
+    class.open={game.ride.status() == :riding and game.ride.traffic.allows(move)}
+    aria-label={label}
+    on.click={game.play(move)}
+  >
+    children()
+  </button>
+}

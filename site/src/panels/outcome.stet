@@ -1,0 +1,53 @@
+// The card that covers the map when a ride is over.
+import ../game
+import ../round { Stars, stars_for }
+import ./orders { dish_name }
+
+pub view Outcome() {
+  match game.ride.status() {
+    :riding => return
+    :delivered => <div class="veil"><Delivered/></div>
+    :cold => <div class="veil"><Cold/></div>
+  }
+}
+
+view Delivered() {
+  live moves = game.ride.clock
+  live par = game.round.par()
+
+  <section class="outcome" aria-label="Result">
+    <StarRow stars={stars_for(@moves, @par)}/>
+    <h2>"All three, still hot!"</h2>
+    <p>
+      if @moves <= @par {
+        "{@moves} moves, and there's no faster way."
+      } else {
+        "{@moves} moves. It can be done in {@par}."
+      }
+    </p>
+    <div class="row">
+      <button autofocus on.click={game.start_over()}>"Ride again"</button>
+    </div>
+  </section>
+}
+
+view Cold() {
+  live cold = game.ride.orders.filter(order => game.ride.is_cold(order))
+  live names = @cold.map(order => dish_name(order.dish).lower_ascii())
+
+  <section class="outcome" aria-label="Result">
+    <h2>"The {@names.join(" and the ")} went cold"</h2>
+    <p>"Take a few moves back, or set off afresh."</p>
+    <div class="row">
+      <button class="primary" autofocus on.click={game.start_over()}>"Try again"</button>
+    </div>
+  </section>
+}
+
+pub view StarRow(stars: Stars?) {
+  live count = stars else 0
+
+  <span class="stars" role="img" aria-label="{@count} of 3 stars">
+    for i in 0..3 { <span class.earned={i < @count}>"★"</span> }
+  </span>
+}

@@ -1,0 +1,26 @@
+// What the page tests share: steps that a player takes, and ways to read the screen.
+import test_tabs { BrowserTab, css, role }
+
+// Presses the key for each move, in the notation of notation.stet.
+pub fn ride(tab: BrowserTab, route: Str) {
+  for letter in route.bytes {
+    tab.press(match letter {
+      '^' => "up"
+      '>' => "right"
+      'v' => "down"
+      '<' => "left"
+      else => "space"
+    })
+  }
+}
+
+pub fn dues(tab: BrowserTab) -> List<Text> { tab.texts(css(".due")) }
+
+// Returns the moves so far, and par.
+pub fn score(tab: BrowserTab) -> List<Text> { tab.texts(css(".score dd")) }
+
+pub fn commentary(tab: BrowserTab) -> Text { tab.texts(css(".commentary")).join("") }
+
+pub fn rider_at(tab: BrowserTab, x: Int, y: Int) -> Bool {
+  tab.attribute(css(".rider"), "transform") == "translate({x * 100} {y * 100})"
+}
