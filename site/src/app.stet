@@ -17,7 +17,7 @@ view Page() {
       <div class="tickets"><Orders ride={game.ride}/></div>
       <div class="stage">
         <div class="map">
-          <Board ride={game.ride}/>
+          <Board scene={game.scene} on.move={game.play(value)}/>
           <Outcome/>
         </div>
         <Commentary/>

@@ -51,7 +51,7 @@ test "a blocked move says why, and costs nothing" {
 test "a rider who's boxed in is told to wait" {
   tab = open_tab("/")
   ride(tab, "<v.")
-  expect commentary(tab) == "You're boxed in. Wait for a gap."
+  expect commentary(tab) == "Boxed in, so wait for a gap."
 }
 
 test "Undo takes back one move and its delivery, and Restart takes back all" {

@@ -3,17 +3,19 @@ import extra/undo
 import ./levels { levels }
 import ./ride { Ride }
 import ./round { Round }
+import ./scene { Scene }
 import ./traffic { Move }
 
 // What the line under the map has to say about the last thing that was tried.
 pub type Notice = blocked_by_taxi | blocked_by_wall
 
 pub var round: Round = levels[0].round()
-pub var ride: Ride = @round.start
+pub var scene = Scene.still(@round.start)
 pub var notice: Notice? = none
 
 var history = undo.History<Ride>.new()
 
+pub live ride = @scene.ride
 pub live can_undo = @history.can_undo()
 
 pub fn play(move: Move) {
@@ -25,17 +27,18 @@ pub fn play(move: Move) {
   }
 
   @history.record(@ride)
-  @ride = next
+  @scene = @scene.then(next)
   @notice = none
 }
 
 pub fn take_back() {
-  @history.undo(edit @ride)
+  var earlier = copy @ride
+  if @history.undo(edit earlier) { @scene = @scene.then(earlier) }
   @notice = none
 }
 
 pub fn start_over() {
   @history.clear()
-  @ride = @round.start
+  @scene = Scene.still(@round.start)
   @notice = none
 }

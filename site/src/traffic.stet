@@ -108,6 +108,20 @@ fn Traffic.rolled(self, taxi: Taxi) -> Taxi {
   Taxi { spot, heading: if @streets.ground(spot) is :lane(arrow) { arrow } else { taxi.heading } }
 }
 
+// Returns the unbroken lines of taxis that are waiting for the rider to get out of the way.
+pub fn Traffic.held_up(self) -> List<Taxi> {
+  var held = List<Taxi>(), blockers = List<Spot>()
+  blockers.push(@rider)
+  while blockers.pop() is some(blocker) {
+    for taxi in @taxis.filter(taxi => @ahead(taxi) == blocker) {
+      held.push(taxi)
+      blockers.push(taxi.spot)
+    }
+  }
+
+  held
+}
+
 // The brief's rules for the taxis, worded without the code that carries them out.
 spec fn follows_the_rules(before: Traffic, after: Traffic) -> Bool {
   after.streets == before.streets

@@ -60,3 +60,13 @@ test "holding up the priority lane releases the crossing street" {
     ## ## vv ## ##
     """
 }
+
+test "the rider holds up both lines at a crossing, as far back as the first gap" {
+  traffic = street("""
+    ## ## ## vv ## ##
+    >> >. >> E@ >> ##
+    """)
+  expect traffic.held_up().map(taxi => (taxi.spot.x, taxi.spot.y)) == [(3, 0), (2, 1)]
+  expect street(">> >> >@ >>").held_up().size == 3
+  expect street(">> >. >@ ##").held_up().is_empty()
+}

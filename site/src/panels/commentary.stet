@@ -20,9 +20,8 @@ fn describe(ride: Ride) -> Text {
     return "{dish_name(order.dish)} delivered!"
   }
 
-  if all_moves.all(move => move == :wait or not ride.traffic.allows(move)) {
-    return "You're boxed in. Wait for a gap."
-  }
-
-  "Ride into an empty square, or wait."
+  held = ride.traffic.held_up().size
+  holding = if held == 0 { "" } else { "You're holding up {held.with_noun("taxi", "taxis")}. " }
+  is_boxed_in = all_moves.all(move => move == :wait or not ride.traffic.allows(move))
+  holding + if is_boxed_in { "Boxed in, so wait for a gap." } else { "Ride on, or wait." }
 }

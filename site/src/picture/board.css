@@ -1,5 +1,12 @@
-.board { display: block; width: 100%; background: #343754; border-radius: 14px; }
-
-.gap circle { fill: #4fd8ff1f; stroke: var(--gap-ring); stroke-width: 4; stroke-dasharray: 9 8.28; stroke-linecap: round; }
-.taxi { --paint: var(--taxi); }
-.rolling { --beam: 1; }
+.board {
+  --rider-delay: 0ms;
+  --taxi-delay: 70ms;
+  display: block;
+  width: 100%;
+  border-radius: 14px;
+  background: #343754;
+  touch-action: manipulation;
+  user-select: none;
+  -webkit-tap-highlight-color: transparent;
+}
+.rewinding { --rider-delay: 70ms; --taxi-delay: 0ms; }

@@ -1,20 +1,23 @@
 // The whole picture of a ride.
-import ../ride { Ride }
-import ../traffic { Traffic }
+import ../scene { Scene }
+import ../traffic { Move }
 import ./buildings { Buildings }
 import ./dishes { Doorway }
-import ./placing { at, facing, margin, square }
+import ./pieces { Pieces }
+import ./placing { margin, square }
 import ./roads { Roads, Tunnels }
-import ./vehicles { Cab, Scooter }
+import ./targets { Targets }
 
-pub view Board(ride: Ride) {
-  live streets = ride.traffic.streets
+pub view Board(scene: Scene, on.move: Move) {
+  live ride = scene.ride
+  live streets = @ride.traffic.streets
   live edge = -square / 2 - margin
   live width = @streets.width * square + 2 * margin
   live height = @streets.height() * square + 2 * margin
 
   <svg
     class="board"
+    class.rewinding={scene.is_rewinding()}
     viewBox="{@edge} {@edge} {@width} {@height}"
     role="img"
     aria-label="The streets"
@@ -29,22 +32,13 @@ pub view Board(ride: Ride) {
     <Buildings streets={@streets}/>
     for spot in @streets.spots() key spot {
       if @streets.ground(spot) is :doorway(dish) {
-        <Doorway streets={@streets} spot={spot} order={ride.order(dish)} clock={ride.clock}/>
+        <Doorway streets={@streets} spot={spot} order={@ride.order(dish)} clock={@ride.clock}/>
       }
     }
-    <Pieces traffic={ride.traffic}/>
+    <Pieces traffic={@ride.traffic} before={scene.before.traffic} rider_heading={scene.facing}/>
     <Tunnels streets={@streets}/>
+    if @ride.status() == :riding {
+      <Targets traffic={@ride.traffic} on.move={on.move(value)}/>
+    }
   </svg>
-}
-
-view Pieces(traffic: Traffic) {
-  for spot in traffic.streets.spots() key spot {
-    if traffic.is_gap(spot) { <g class="gap" transform={at(spot)}><circle r="33"/></g> }
-  }
-  for taxi in traffic.taxis key taxi.spot {
-    <g class="taxi" class.rolling={traffic.will_roll(taxi)} transform={at(taxi.spot)}>
-      <g transform={facing(taxi.heading)}><Cab/></g>
-    </g>
-  }
-  <g class="rider" transform={at(traffic.rider)}><Scooter/></g>
 }

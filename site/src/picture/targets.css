@@ -1,0 +1,7 @@
+rect { fill: transparent; }
+path { fill: var(--rider); stroke: #14142a; stroke-width: 5; stroke-linejoin: round; paint-order: stroke; }
+.open { cursor: pointer; }
+
+@media (hover: hover) {
+  .open:hover rect { fill: #ff4f9a2e; stroke: var(--rider); stroke-width: 3; }
+}

@@ -1,0 +1,19 @@
+// The squares that can be clicked: the rider's own to wait, and the four round it to ride.
+import ../traffic { Move, Traffic, all_moves }
+import ./placing { at, facing }
+
+pub view Targets(traffic: Traffic, on.move: Move) {
+  for move in all_moves key move {
+    <g
+      class="target {if move is :go(heading) { heading.name } else { "wait" }}"
+      class.open={traffic.allows(move)}
+      transform={at(traffic.target(move))}
+      on.click={on.move(move)}
+    >
+      <rect x="-48" y="-48" width="96" height="96" rx="16"/>
+      if move is :go(heading) and traffic.allows(move) {
+        <path transform={facing(heading)} d="M-53 -14l17 14l-17 14z"/>
+      }
+    </g>
+  }
+}
