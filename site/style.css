@@ -58,6 +58,10 @@ main {
 .score div { display: block; }
 .score dd { margin: 0; font-size: 1.45rem; font-weight: 700; line-height: 1.2; font-variant-numeric: tabular-nums; }
 
+dialog { border: 0; border-radius: 18px; background: var(--panel); }
+dialog > header { display: flex; align-items: center; justify-content: space-between; }
+dialog > header h2 { margin: 0; }
+
 @media (width < 800px) {
   .page { max-width: 36rem; padding: 0 0.6rem 1rem; }
   .page > header { height: 3.3rem; }

@@ -1,16 +1,21 @@
+import icons { Icon }
 import ./commands
 import ./game
-import ./levels { levels }
+import ./panels/briefing { Briefing }
 import ./panels/commentary { Commentary }
 import ./panels/controls { Controls }
 import ./panels/orders { Orders }
 import ./panels/outcome { Outcome }
+import ./panels/picker { Picker }
 import ./picture/board { Board }
 
 view Page() {
+  var is_picking = false
+
   <div class="page dark" on.keydown={commands.press(event)}>
     <header>
       <h1>"Ride the " <em>"Gap"</em></h1>
+      <button class="ghost" on.click={@is_picking = true}><Icon name={icons.map}/>"Rounds"</button>
     </header>
     <main>
       <Briefing/>
@@ -24,19 +29,6 @@ view Page() {
       </div>
       <div class="buttons"><Controls/></div>
     </main>
+    if @is_picking { <Picker on.close={@is_picking = false}/> }
   </div>
-}
-
-view Briefing() {
-  <div class="title">
-    <hgroup>
-      <p>"Round 1 of {levels.size}"</p>
-      <h2>{levels[0].name}</h2>
-    </hgroup>
-    <dl class="score">
-      <div><dt>"Moves"</dt><dd>"{game.ride.clock}"</dd></div>
-      <div><dt>"Par"</dt><dd>"{game.round.par()}"</dd></div>
-    </dl>
-  </div>
-  <p class="tip">{levels[0].tip}</p>
 }

@@ -1,10 +1,7 @@
 import test_tabs { css, open_tab, role }
-import ./player { commentary, dues, ride, rider_at, score }
+import ./player { commentary, dues, first_route, ride, rider_at, score }
 
 with test_tabs
-
-// The first level's route delivers on moves 3, 7 and 12, and the deadlines are 12 moves later.
-const first_route = "..>.<<v^<<<v"
 
 test "the page opens on the first level, with nothing to undo" {
   tab = open_tab("/")

@@ -1,22 +1,27 @@
 // The round that's being played, and everything that the player can do to it.
 import extra/undo
-import ./levels { levels }
+import ./job { Job, level_job }
 import ./ride { Ride }
-import ./round { Round }
 import ./scene { Scene }
+import ./scores
 import ./traffic { Move }
 
 // What the line under the map has to say about the last thing that was tried.
 pub type Notice = blocked_by_taxi | blocked_by_wall
 
-pub var round: Round = levels[0].round()
-pub var scene = Scene.still(@round.start)
+pub var job = level_job(1)
+pub var scene = Scene.still(@job.round.start)
 pub var notice: Notice? = none
 
 var history = undo.History<Ride>.new()
 
 pub live ride = @scene.ride
 pub live can_undo = @history.can_undo()
+
+pub fn open(take next: Job) {
+  @job = next
+  start_over()
+}
 
 pub fn play(move: Move) {
   if @ride.status() != :riding { return }
@@ -29,6 +34,7 @@ pub fn play(move: Move) {
   @history.record(@ride)
   @scene = @scene.then(next)
   @notice = none
+  if next.status() == :delivered { scores.record(@job.name, next.clock) }
 }
 
 pub fn take_back() {
@@ -39,6 +45,6 @@ pub fn take_back() {
 
 pub fn start_over() {
   @history.clear()
-  @scene = Scene.still(@round.start)
+  @scene = Scene.still(@job.round.start)
   @notice = none
 }

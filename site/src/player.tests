@@ -24,3 +24,8 @@ pub fn commentary(tab: BrowserTab) -> Text { tab.texts(css(".commentary")).join(
 pub fn rider_at(tab: BrowserTab, x: Int, y: Int) -> Bool {
   tab.attribute(css(".rider"), "transform") == "translate({x * 100} {y * 100})"
 }
+
+pub fn heading(tab: BrowserTab) -> List<Text> { tab.texts(css(".title hgroup > *")) }
+
+// The first level's route delivers on moves 3, 7 and 12, and the deadlines are 12 moves later.
+pub const first_route = "..>.<<v^<<<v"

@@ -1,4 +1,5 @@
 // The card that covers the map when a ride is over.
+import ../dispatch
 import ../game
 import ../round { Stars, stars_for }
 import ./orders { dish_name }
@@ -13,7 +14,7 @@ pub view Outcome() {
 
 view Delivered() {
   live moves = game.ride.clock
-  live par = game.round.par()
+  live par = game.job.round.par()
 
   <section class="outcome" aria-label="Result">
     <StarRow stars={stars_for(@moves, @par)}/>
@@ -26,7 +27,12 @@ view Delivered() {
       }
     </p>
     <div class="row">
-      <button autofocus on.click={game.start_over()}>"Ride again"</button>
+      <button on.click={game.start_over()}>"Ride again"</button>
+      if game.job.next_level() is some(number) {
+        <button class="primary" autofocus on.click={dispatch.go_to_level(number)}>
+          "Next round"
+        </button>
+      }
     </div>
   </section>
 }

@@ -1,10 +1,12 @@
 // The squares that can be clicked: the rider's own to wait, and the four round it to ride.
+// The keys and the buttons do the same, for anyone who isn't using a pointer.
 import ../traffic { Move, Traffic, all_moves }
 import ./placing { at, facing }
 
 pub view Targets(traffic: Traffic, on.move: Move) {
   for move in all_moves key move {
     <g
+      role="presentation"
       class="target {if move is :go(heading) { heading.name } else { "wait" }}"
       class.open={traffic.allows(move)}
       transform={at(traffic.target(move))}

@@ -1,0 +1,23 @@
+// The round's name, its score so far and its tip.
+import ../game
+import ../levels { levels }
+import ../scores
+
+pub view Briefing() {
+  <div class="title">
+    <hgroup>
+      match game.job.source {
+        :level(number) => <p>"Round {number} of {levels.size}"</p>
+      }
+      <h2>{game.job.name}</h2>
+    </hgroup>
+    <dl class="score">
+      <div><dt>"Moves"</dt><dd>"{game.ride.clock}"</dd></div>
+      <div><dt>"Par"</dt><dd>"{game.job.round.par()}"</dd></div>
+      if scores.best(game.job.name) is some(best) {
+        <div><dt>"Best"</dt><dd>"{best}"</dd></div>
+      }
+    </dl>
+  </div>
+  <p class="tip">{game.job.tip}</p>
+}

@@ -1,0 +1,20 @@
+.picker { width: 44rem; }
+
+.levels { display: grid; grid-template-columns: repeat(auto-fill, minmax(min(8.6rem, 30%), 1fr)); gap: 0.5rem; }
+
+.level {
+  display: grid;
+  gap: 0.25rem;
+  align-content: space-between;
+  justify-content: stretch;
+  justify-items: center;
+  padding: 0.5rem;
+  border-radius: 12px;
+  background: #ffffff0d;
+  font-size: 0.88rem;
+  text-align: center;
+}
+.level:hover { background: var(--panel-lit); }
+.level[aria-current="true"] { box-shadow: inset 0 0 0 2px var(--rider); }
+.level :global(svg) { width: 100%; height: 4.6rem; }
+.name { font-weight: 600; }

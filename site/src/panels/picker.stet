@@ -1,0 +1,49 @@
+// The dialog for choosing a round.
+import icons { Icon }
+import widgets/dialog
+import ../dispatch
+import ../game
+import ../levels { Level, levels }
+import ../picture/thumbnail { Thumbnail }
+import ../round { stars_for }
+import ../scores
+import ./outcome { StarRow }
+
+pub view Picker(on.close) {
+  <dialog.Dialog class="picker" aria-label="Rounds" on.close={on.close()}>
+    <header>
+      <h2>"Rounds"</h2>
+      <button class="ghost icon" aria-label="Close" on.click={on.close()}>
+        <Icon name={icons.x}/>
+      </button>
+    </header>
+    <div class="levels">
+      for i, level in levels key i {
+        <LevelButton
+          number={i + 1}
+          level={level}
+          on.choose={
+            dispatch.go_to_level(i + 1)
+            on.close()
+          }
+        />
+      }
+    </div>
+  </dialog.Dialog>
+}
+
+view LevelButton(number: Int, level: Level, on.choose) {
+  live round = level.round()
+  live is_current = game.job.source == :level(number)
+
+  <button
+    class="level plain"
+    aria-current={@is_current}
+    autofocus={@is_current}
+    on.click={on.choose()}
+  >
+    <Thumbnail streets={@round.start.traffic.streets}/>
+    <span class="name">"{number}. {level.name}"</span>
+    <StarRow stars={scores.best(level.name).map(moves => stars_for(moves, @round.par()))}/>
+  </button>
+}
