@@ -48,6 +48,7 @@ main {
 .buttons { grid-area: buttons; }
 .map { position: relative; }
 .commentary { min-height: 1.5em; margin: 0.7rem 0 0; font-size: 1.1rem; text-align: center; }
+.commentary button { margin: -0.4rem 0 -0.4rem 0.6rem; }
 .tip { grid-area: tip; margin: 0; color: var(--quiet); }
 
 .title { grid-area: title; display: flex; gap: 1rem; justify-content: space-between; align-items: end; }

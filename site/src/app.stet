@@ -22,7 +22,7 @@ view Page() {
       <div class="tickets"><Orders ride={game.ride}/></div>
       <div class="stage">
         <div class="map">
-          <Board scene={game.scene} on.move={game.play(value)}/>
+          <Board scene={game.scene} hinted={game.hinted} on.move={game.play(value)}/>
           <Outcome/>
         </div>
         <Commentary/>

@@ -3,7 +3,7 @@ import widgets/shortcuts { Command }
 import ./game
 import ./traffic { Move }
 
-pub type Action = play(Move) | take_back | start_over
+pub type Action = play(Move) | take_back | start_over | hint
 
 pub const commands: List<Command<Action>> = [
   Command { id: :play(:go(:north)), label: "Ride up", keys: "up" },
@@ -13,6 +13,7 @@ pub const commands: List<Command<Action>> = [
   Command { id: :play(:wait), label: "Wait", keys: "space" },
   Command { id: :take_back, label: "Undo", keys: "z" },
   Command { id: :start_over, label: "Restart", keys: "r" },
+  Command { id: :hint, label: "Hint", keys: "h" },
 ]
 
 // These work too, but would only clutter the help sheet.
@@ -35,5 +36,6 @@ pub fn press(key: KeyEvent) {
     :play(move) => game.play(move)
     :take_back => game.take_back()
     :start_over => game.start_over()
+    :hint => game.ask_for_hint()
   }
 }

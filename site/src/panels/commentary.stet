@@ -1,17 +1,40 @@
 // The line under the map, which says what just happened and what the rider could do next.
-import ../game
+import ../game { Notice }
 import ../ride { Ride }
-import ../traffic { all_moves }
+import ../traffic { Move, all_moves }
 import ./orders { dish_name }
 
 pub view Commentary() {
   <p class="commentary" role="status">
-    match game.notice {
-      some(:blocked_by_taxi) => "There's a taxi in the way."
-      some(:blocked_by_wall) => "That's a wall."
-      none => "{describe(game.ride)}"
+    if game.is_thinking {
+      "Reading the traffic…"
+    } else if game.notice is some(notice) {
+      "{explain(notice)}"
+      if notice == :hopeless {
+        <button class="small" on.click={game.rewind()}>"Rewind"</button>
+      }
+    } else {
+      "{describe(game.ride)}"
     }
   </p>
+}
+
+fn explain(notice: Notice) -> Text {
+  match notice {
+    :blocked_by_taxi => "There's a taxi in the way."
+    :blocked_by_wall => "That's a wall."
+    :hint(move, finish) => "{instruction(move)}. You can finish on move {finish}."
+    :hopeless => "No route from here is fast enough."
+    :rewound(moves) => "Took back {moves.with_noun("move", "moves")}. You can make it from here."
+  }
+}
+
+table instruction(move: Move) -> Str {
+  :wait       => "Wait"
+  :go(:north) => "Ride up"
+  :go(:east)  => "Ride right"
+  :go(:south) => "Ride down"
+  :go(:west)  => "Ride left"
 }
 
 fn describe(ride: Ride) -> Text {

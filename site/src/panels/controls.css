@@ -18,6 +18,7 @@
 }
 .pad .open { background: var(--rider); color: #1d0813; }
 .pad .open:hover { background: #ff77b1; }
+.pad .hinted { box-shadow: 0 0 0 3px white, 0 0 18px white; z-index: 1; }
 .pad .wait { grid-area: wait; font-size: 0.9rem; font-weight: 700; }
 .north { grid-area: north; }
 .south { grid-area: south; }

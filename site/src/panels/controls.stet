@@ -20,6 +20,13 @@ pub view Controls() {
       <button aria-label="Restart" disabled={not game.can_undo} on.click={game.start_over()}>
         <Icon name={icons.rotate_ccw}/>"Restart"<KeyCaps keys="r"/>
       </button>
+      <button
+        aria-label="Hint"
+        disabled={game.ride.status() != :riding}
+        on.click={game.ask_for_hint()}
+      >
+        <Icon name={icons.lightbulb}/>"Hint"<KeyCaps keys="h"/>
+      </button>
     </div>
   </div>
 }
@@ -29,6 +36,7 @@ view PadButton(move: Move, label: Str, children: view()) {
   <button
     class={if move is :go(heading) { heading.name } else { "wait" }}
     class.open={game.ride.status() == :riding and game.ride.traffic.allows(move)}
+    class.hinted={game.hinted == move}
     aria-label={label}
     on.click={game.play(move)}
   >

@@ -13,7 +13,7 @@
   display: grid;
   gap: 0.6rem;
   justify-items: center;
-  max-width: 92%;
+  max-width: min(92%, 27rem);
   padding: clamp(1rem, 3vw, 1.8rem) clamp(1rem, 4vw, 2.4rem);
   border-radius: 18px;
   background: var(--panel);

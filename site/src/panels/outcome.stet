@@ -43,9 +43,10 @@ view Cold() {
 
   <section class="outcome" aria-label="Result">
     <h2>"The {@names.join(" and the ")} went cold"</h2>
-    <p>"Take a few moves back, or set off afresh."</p>
+    <p>"Rewind to the last moment when you could still make it, or set off afresh."</p>
     <div class="row">
-      <button class="primary" autofocus on.click={game.start_over()}>"Try again"</button>
+      <button on.click={game.start_over()}>"Try again"</button>
+      <button class="primary" autofocus on.click={game.rewind()}>"Rewind"</button>
     </div>
   </section>
 }

@@ -8,7 +8,7 @@ import ./placing { margin, square }
 import ./roads { Roads, Tunnels }
 import ./targets { Targets }
 
-pub view Board(scene: Scene, on.move: Move) {
+pub view Board(scene: Scene, hinted: Move?, on.move: Move) {
   live ride = scene.ride
   live streets = @ride.traffic.streets
   live edge = -square / 2 - margin
@@ -38,7 +38,7 @@ pub view Board(scene: Scene, on.move: Move) {
     <Pieces traffic={@ride.traffic} before={scene.before.traffic} rider_heading={scene.facing}/>
     <Tunnels streets={@streets}/>
     if @ride.status() == :riding {
-      <Targets traffic={@ride.traffic} on.move={on.move(value)}/>
+      <Targets traffic={@ride.traffic} hinted={hinted} on.move={on.move(value)}/>
     }
   </svg>
 }

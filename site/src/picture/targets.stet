@@ -3,12 +3,13 @@
 import ../traffic { Move, Traffic, all_moves }
 import ./placing { at, facing }
 
-pub view Targets(traffic: Traffic, on.move: Move) {
+pub view Targets(traffic: Traffic, hinted: Move?, on.move: Move) {
   for move in all_moves key move {
     <g
       role="presentation"
       class="target {if move is :go(heading) { heading.name } else { "wait" }}"
       class.open={traffic.allows(move)}
+      class.hinted={hinted == move}
       transform={at(traffic.target(move))}
       on.click={on.move(move)}
     >

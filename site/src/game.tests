@@ -1,0 +1,69 @@
+import test_tabs { BrowserTab, becomes_true, css, open_tab, role, wait }
+import ./player { commentary, ride, score }
+
+with test_tabs
+
+fn finish_thinking(tab: BrowserTab) {
+  expect becomes_true(60s, () => commentary(tab) != "Reading the traffic…")
+}
+
+fn hint(tab: BrowserTab) -> Text {
+  tab.press("h")
+  finish_thinking(tab)
+  commentary(tab)
+}
+
+test "following the hints finishes when they said it would" {
+  tab = open_tab("/")
+  ride(tab, "..>...")
+  expect hint(tab) == "Wait. You can finish on move 21."
+  for _ in 6..21 {
+    expect hint(tab).ends_with("You can finish on move 21.")
+    expect tab.count(css(".pad .hinted")) == 1
+    tab.click(css(".target.hinted"))
+    expect tab.count(css(".hinted")) == 0
+  }
+
+  expect tab.is_visible("21 moves. It can be done in 12.")
+}
+
+test "a hint names its direction" {
+  tab = open_tab("/")
+  ride(tab, "..>.<<v^<<<")
+  expect hint(tab) == "Ride down. You can finish on move 12."
+}
+
+// The last doorway is one move away after 11, and its deadline is 24.
+const dawdling = "..>.<<v^<<<" + ".".repeat(13)
+
+test "Rewind goes back to the last move from which there's a route" {
+  tab = open_tab("/")
+  ride(tab, dawdling)
+  expect tab.is_visible("The dumplings went cold")
+  tab.click("Rewind")
+  finish_thinking(tab)
+  expect commentary(tab) == "Took back 1 move. You can make it from here."
+  ride(tab, "v")
+  expect tab.is_visible("24 moves. It can be done in 12.")
+}
+
+test "a hint says when it's too late, and offers to rewind" {
+  tab = open_tab("/?round=3")
+  ride(tab, ".".repeat(10))
+  expect hint(tab).starts_with("No route from here is fast enough.")
+  tab.click("Rewind")
+  finish_thinking(tab)
+  expect hint(tab).contains("You can finish")
+  ride(tab, ".")
+  expect hint(tab).starts_with("No route")
+}
+
+test "a move stops a rewind, and no stale advice comes after it" {
+  tab = open_tab("/?round=3")
+  ride(tab, ".".repeat(12))
+  tab.click("Rewind")
+  ride(tab, ".")
+  moves = score(tab)
+  wait(5s)
+  expect score(tab) == moves and not commentary(tab).starts_with("Took back")
+}
