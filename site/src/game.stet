@@ -17,13 +17,18 @@ pub type Notice =
 
 // This many positions take a few milliseconds to search.
 const search_slice = 200
+const route_pace = 600ms
 
 pub var job = level_job(1)
-pub var scene = Scene.still(@job.round.start)
 pub var notice: Notice? = none
 
+// The player's own ride is kept while the round's route is being shown in its place.
+var own = Scene.still(@job.round.start)
+var demonstration: Scene? = none
 var history = undo.History<Ride>.new()
 
+pub live scene = @demonstration else @own
+pub live is_watching = @demonstration is not none
 pub live ride = @scene.ride
 pub live can_undo = @history.can_undo()
 pub live hinted: Move? = if @notice is some(:hint(move, _)) { move } else { none }
@@ -34,7 +39,10 @@ pub fn open(take next: Job) {
   start_over()
 }
 
+// While the route is being shown, a move only stops it, since it wasn't meant for the player's
+// ride.
 pub fn play(move: Move) {
+  if @is_watching { return interrupt() }
   if @ride.status() != :riding { return }
   interrupt()
   next = @ride.after(move) else {
@@ -44,11 +52,12 @@ pub fn play(move: Move) {
   }
 
   @history.record(@ride)
-  @scene = @scene.then(next)
+  @own = @own.then(next)
   if next.status() == :delivered { scores.record(@job.name, next.clock) }
 }
 
 pub fn take_back() {
+  if @is_watching { return interrupt() }
   interrupt()
   step_back()
 }
@@ -56,14 +65,14 @@ pub fn take_back() {
 pub fn start_over() {
   interrupt()
   @history.clear()
-  @scene = Scene.still(@job.round.start)
+  @own = Scene.still(@job.round.start)
 }
 
 // Finds the next move of the fastest route that's left, or says that there's none.
 pub action ask_for_hint() {
   skip if running
 
-  if @ride.status() != :riding or rewind.running { return }
+  if @ride.status() != :riding or rewind.running or @is_watching { return }
   @notice = none
   @notice = match await think() {
     :route(route) => :hint(route[0], @ride.clock + route.size)
@@ -86,6 +95,28 @@ pub action rewind() {
   @notice = :rewound(clock - @ride.clock)
 }
 
+pub fn toggle_watching() {
+  was_watching = @is_watching
+  interrupt()
+  if not was_watching { show_route() }
+}
+
+// Plays the route that set the deadlines.
+action show_route() {
+  restart if running
+
+  var shown = Scene.still(@job.round.start)
+  @demonstration = shown
+  for move in copy @job.round.route {
+    await sleep(route_pace)
+    shown = shown.then(shown.ride.after(move) else panic("a round's route is never blocked"))
+    @demonstration = shown
+  }
+
+  await sleep(route_pace * 3)
+  @demonstration = none
+}
+
 fn think() -> Answer {
   var search = Search(@ride)
   loop {
@@ -96,12 +127,14 @@ fn think() -> Answer {
 
 fn step_back() {
   var earlier = copy @ride
-  if @history.undo(edit earlier) { @scene = @scene.then(earlier) }
+  if @history.undo(edit earlier) { @own = @own.then(earlier) }
 }
 
 // Advice is about one position, so it's dropped as soon as the player does something else.
 fn interrupt() {
   ask_for_hint.stop()
   rewind.stop()
+  show_route.stop()
+  @demonstration = none
   @notice = none
 }

@@ -1,5 +1,5 @@
 import test_tabs { BrowserTab, becomes_true, css, open_tab, role, wait }
-import ./player { commentary, ride, score }
+import ./player { commentary, dues, ride, score }
 
 with test_tabs
 
@@ -66,4 +66,37 @@ test "a move stops a rewind, and no stale advice comes after it" {
   moves = score(tab)
   wait(5s)
   expect score(tab) == moves and not commentary(tab).starts_with("Took back")
+}
+
+test "the route plays to the end, earns no score, and leaves the player's ride as it was" {
+  tab = open_tab("/")
+  ride(tab, "<v")
+  before = tab.screen()
+  tab.click("Show route")
+  expect score(tab) == ["0", "12"]
+  wait(7500ms)
+  expect dues(tab) == ["✓ on move 3", "✓ on move 7", "✓ on move 12"]
+  expect tab.count(css(".outcome")) == 0
+  wait(2s)
+  expect tab.screen() == before
+}
+
+test "a move, Undo or Stop ends the route without touching the player's ride" {
+  tab = open_tab("/")
+  ride(tab, "<v")
+  before = tab.screen()
+  tab.click("Show route")
+  wait(2s)
+  tab.click(each("Wait", "Undo", "Stop"))
+  wait(2s)
+  expect tab.screen() == before
+}
+
+test "opening another round stops the route" {
+  tab = open_tab("/")
+  tab.click("Show route")
+  tab.click("Rounds")
+  tab.click(css(".level .name", text: "2. Oncoming"))
+  wait(2s)
+  expect score(tab) == ["0", "16"] and tab.is_visible("Show route")
 }

@@ -15,7 +15,7 @@ pub fn Scene.then(self, next: Ride) -> Scene {
   (from, to) = (@ride.traffic.rider, next.traffic.rider)
   way = Heading.all.first_where(heading => next.traffic.streets.next(from, heading) == to)
   facing = if next.clock > @ride.clock { way } else { way?.opposite() }
-  Scene { ride: next, before: @ride, facing: facing else @facing }
+  Scene { ride: next, before: copy @ride, facing: facing else @facing }
 }
 
 pub fn Scene.is_rewinding(self) -> Bool { @before.clock > @ride.clock }

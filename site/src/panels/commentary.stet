@@ -6,7 +6,9 @@ import ./orders { dish_name }
 
 pub view Commentary() {
   <p class="commentary" role="status">
-    if game.is_thinking {
+    if game.is_watching {
+      "This is the route that set the deadlines. Make any move to stop it."
+    } else if game.is_thinking {
       "Reading the traffic…"
     } else if game.notice is some(notice) {
       "{explain(notice)}"

@@ -22,10 +22,19 @@ pub view Controls() {
       </button>
       <button
         aria-label="Hint"
-        disabled={game.ride.status() != :riding}
+        disabled={game.ride.status() != :riding or game.is_watching}
         on.click={game.ask_for_hint()}
       >
         <Icon name={icons.lightbulb}/>"Hint"<KeyCaps keys="h"/>
+      </button>
+      <button on.click={game.toggle_watching()}>
+        if game.is_watching {
+          <Icon name={icons.square}/>
+          "Stop"
+        } else {
+          <Icon name={icons.play}/>
+          "Show route"
+        }
       </button>
     </div>
   </div>

@@ -5,6 +5,7 @@ import ../round { Stars, stars_for }
 import ./orders { dish_name }
 
 pub view Outcome() {
+  if game.is_watching { return }
   match game.ride.status() {
     :riding => return
     :delivered => <div class="veil"><Delivered/></div>
