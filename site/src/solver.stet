@@ -1,5 +1,5 @@
 // Finds the shortest route that finishes a ride in time, by a breadth-first search.
-import ./ride { Ride }
+import ./ride { Order, Ride }
 import ./streets { Dish, Heading, Spot, Streets }
 import ./traffic { Move, all_moves }
 
@@ -7,19 +7,18 @@ pub type Answer = route(List<Move>) | no_route
 
 data Attempt { ride: Ride, route: List<Move> }
 
+// `distances` says how many moves away each square is when the streets are empty. Squares are given
+// by their index.
+data Door { square: Int, distances: List<Int> }
+
 // A search is done a piece at a time, so that the page can go on drawing meanwhile.
-pub type Search {
-  queue: Deque<Attempt>,
-  seen: Set<List<u8>>,
-  // For each dish, how many moves each square is from its doorway when the streets are empty.
-  distances: List<List<Int>>,
-}
+pub type Search { queue: Deque<Attempt>, seen: Set<List<u8>>, doors: List<Door> }
 
 pub fn Search.new(take ride: Ride) -> Search {
-  distances = Dish.all.map(dish => distances_to(ride.traffic.streets, dish))
+  doors = Dish.all.map(dish => door_of(ride.traffic.streets, dish))
   var queue = Deque<Attempt>()
   queue.push_back(Attempt { ride, route: [] })
-  Search { queue, seen: Set(), distances }
+  Search { queue, seen: Set(), doors }
 }
 
 // Tries up to `effort` more positions, and returns none if there's no answer yet.
@@ -48,9 +47,16 @@ pub fn solve(take ride: Ride, effort: Size) -> Answer? {
 
 // It's false if some order would be late even with no taxis in the way.
 fn Search.is_within_reach(self, ride: Ride) -> Bool {
-  here = ride.traffic.streets.index(ride.traffic.rider)
-  ride.orders.all(order => {
-    order.arrival is not none or @distances[Int(order.dish)][here] <= order.deadline - ride.clock
+  waiting = ride.orders.filter(order => order.arrival is none)
+  @can_tour(waiting, ride.traffic.streets.index(ride.traffic.rider), ride.clock)
+}
+
+fn Search.can_tour(self, orders: [Order], square: Int, clock: Int) -> Bool {
+  orders.is_empty() or orders.any(first => {
+    door = @doors[Int(first.dish)]
+    distance = door.distances[square]
+    distance <= first.deadline - clock
+      and @can_tour(orders.filter(order => order != first), door.square, clock + distance)
   })
 }
 
@@ -70,17 +76,16 @@ fn fingerprint(ride: Ride) -> List<u8> {
 
 const unreachable = Int.max_value()
 
-fn distances_to(streets: Streets, dish: Dish) -> List<Int> {
+fn door_of(streets: Streets, dish: Dish) -> Door {
+  door = streets.spots().first_where(spot => streets.ground(spot) == :doorway(dish))
+    else panic("every dish has a doorway")
   var distances = List.filled(streets.area(), unreachable), queue = Deque<(Spot, Int)>()
-  for spot in streets.spots() {
-    if streets.ground(spot) == :doorway(dish) { queue.push_back((spot, 0)) }
-  }
-
+  queue.push_back((door, 0))
   while queue.pop_front() is some((spot, distance)) {
     if streets.ground(spot) is :building or distances[streets.index(spot)] <= distance { continue }
     distances[streets.index(spot)] = distance
     for heading in Heading.all { queue.push_back((streets.next(spot, heading), distance + 1)) }
   }
 
-  distances
+  Door { square: streets.index(door), distances }
 }
