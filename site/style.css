@@ -43,6 +43,7 @@ main {
   gap: 0.9rem 1.5rem;
   align-items: start;
 }
+main.planning > :not(.stage), main.planning .commentary { visibility: hidden; }
 .stage { grid-area: stage; }
 .tickets { grid-area: tickets; }
 .buttons { grid-area: buttons; }

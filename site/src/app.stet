@@ -1,5 +1,6 @@
 import icons { Icon }
 import ./commands
+import ./dispatch
 import ./game
 import ./panels/briefing { Briefing }
 import ./panels/commentary { Commentary }
@@ -12,12 +13,12 @@ import ./picture/board { Board }
 view Page() {
   var is_picking = false
 
-  <div class="page dark" on.keydown={commands.press(event)}>
+  <div class="page dark" on.keydown={if not dispatch.is_planning { commands.press(event) }}>
     <header>
       <h1>"Ride the " <em>"Gap"</em></h1>
       <button class="ghost" on.click={@is_picking = true}><Icon name={icons.map}/>"Rounds"</button>
     </header>
-    <main>
+    <main class.planning={dispatch.is_planning}>
       <Briefing/>
       <div class="tickets"><Orders ride={game.ride}/></div>
       <div class="stage">

@@ -1,23 +1,66 @@
 // Opens the round that the address asks for, so that links, Back and a reload all work.
+import locale
 import router
 import ./game
-import ./job { level_job }
+import ./jams { attempt_jam }
+import ./job { Job, Source, jam_job, level_job }
 import ./levels { levels }
 import ./scores
+
+// Random jams have five digits, so that they never clash with a day's.
+const first_random_jam = 10_000
+const random_jams = 90_000
+
+// Making up a jam takes a moment.
+pub var is_planning = false
 
 task follow_address {
   restart on router.url
 
-  game.open(level_job(asked_level() else scores.next_level()))
+  source = asked_source() else :level(scores.next_level())
+  @is_planning = source is :jam(_)
+  job = match source {
+    :level(number) => level_job(number)
+    :jam(number) => await plan_jam(number)
+  }
+
+  game.open(job)
+  @is_planning = false
 }
 
-fn asked_level() -> Int? {
+fn asked_source() -> Source? {
+  if router.query("jam")?.to_int() is some(number) { return :jam(number) }
   number = try router.query("round")?.to_int()
-  if 1 <= number <= levels.size { number } else { none }
+  if 1 <= number <= levels.size { :level(number) } else { none }
 }
 
-pub fn go_to_level(number: Int) {
+fn plan_jam(number: Int) -> Job {
+  var attempt = 0
+  loop {
+    await sleep(1ms)
+    if attempt_jam(number, attempt) is some(round) {
+      return jam_job(number, round, number == todays_number())
+    }
+
+    attempt += 1
+  }
+}
+
+// The day's jam is numbered by the player's own date, as in 20270109.
+fn todays_number() -> Int {
+  day = locale.local_date(Clock.now()) else panic("the device's clock is out of range")
+  day.year * 10_000 + day.month * 100 + day.day
+}
+
+pub fn todays_jam() -> Source { :jam(todays_number()) }
+
+pub fn random_jam() -> Source { :jam(first_random_jam + Random.below(random_jams)) }
+
+pub fn go_to(source: Source) {
   // The address may be the same as it was, and then nothing else would restart the round.
-  if game.job.source == :level(number) { game.start_over() }
-  router.push("?round={number}")
+  if game.job.source == source { game.start_over() }
+  match source {
+    :level(number) => router.push("?round={number}")
+    :jam(number) => router.push("?jam={number}")
+  }
 }

@@ -1,4 +1,4 @@
-import test_tabs { css, open_tab, role }
+import test_tabs { BrowserTab, becomes_true, css, open_blank_tab, open_tab, role, wait }
 import ./player { first_route, heading, ride, score }
 
 with test_tabs
@@ -36,7 +36,7 @@ test "the keys don't ride while a dialog is open" {
 }
 
 test "an address that names no round opens the first unfinished one" {
-  query = each("", "?round=0", "?round=13", "?round=x")
+  query = each("", "?round=0", "?round=13", "?round=x", "?jam=x")
   tab = open_tab("/")
   ride(tab, first_route)
   tab.visit("/{query}")
@@ -71,4 +71,47 @@ test "choosing the round that's already open starts it again" {
   tab.click("Rounds")
   tab.click(css(".level .name", text: "1. First Shift"))
   expect score(tab) == ["0", "12", "12"] and tab.count(css(".outcome")) == 0
+}
+
+fn finish_planning(tab: BrowserTab) {
+  expect becomes_true(60s, () => not tab.is_visible("Finding a jam…"))
+}
+
+test "a jam's address gives another browser the same jam, and its route delivers" {
+  tab = open_tab("/")
+  tab.click("Rounds")
+  tab.click("Random jam")
+  finish_planning(tab)
+  expect heading(tab)[0] == "Random jam"
+  friend = open_tab(tab.address(), browser: "friend")
+  finish_planning(friend)
+  expect friend.screen() == tab.screen()
+
+  tab.click("Show route")
+  expect becomes_true(30s, () => tab.count(css(".ticket.served")) == 3)
+  expect score(tab)[0] == score(tab)[1]
+}
+
+test "today's jam is numbered by the date, and tomorrow brings another" {
+  tab = open_blank_tab()
+  tab.set_time_zone("UTC")
+  tab.visit("/")
+  for _ in 0..2 {
+    tab.click("Rounds")
+    tab.click("Today's jam")
+    finish_planning(tab)
+    date = "{Clock.now()}".first_bytes(10).replace("-", "")
+    expect heading(tab) == ["Today's jam", "Jam {date}"]
+    wait(24h)
+  }
+}
+
+test "leaving while a jam is being planned drops the jam" {
+  tab = open_tab("/?round=2")
+  tab.click("Rounds")
+  tab.click("Random jam")
+  expect tab.is_visible("Finding a jam…")
+  tab.back()
+  wait(10s)
+  expect heading(tab)[1] == "Oncoming" and not tab.is_visible("Finding a jam…")
 }

@@ -121,7 +121,7 @@ fn think() -> Answer {
   var search = Search(@ride)
   loop {
     if search.advance(search_slice) is some(answer) { return answer }
-    await sleep(0s)
+    await sleep(1ms)
   }
 }
 

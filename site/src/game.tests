@@ -100,3 +100,12 @@ test "opening another round stops the route" {
   wait(2s)
   expect score(tab) == ["0", "16"] and tab.is_visible("Show route")
 }
+
+test "a hint that's still being worked out is dropped when the rider moves" {
+  tab = open_tab("/?round=11")
+  tab.press("h")
+  expect commentary(tab) == "Reading the traffic…"
+  ride(tab, ".")
+  wait(5s)
+  expect tab.count(css(".hinted")) == 0 and score(tab)[0] == "1"
+}

@@ -1,14 +1,11 @@
 // The round's name, its score so far and its tip.
 import ../game
-import ../levels { levels }
 import ../scores
 
 pub view Briefing() {
   <div class="title">
     <hgroup>
-      match game.job.source {
-        :level(number) => <p>"Round {number} of {levels.size}"</p>
-      }
+      <p>{game.job.caption}</p>
       <h2>{game.job.name}</h2>
     </hgroup>
     <dl class="score">

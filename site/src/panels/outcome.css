@@ -8,6 +8,7 @@
   background: #0b0c1f80;
   animation: appear 250ms 350ms backwards;
 }
+.planning { background: #14142af2; font-size: 1.3rem; animation: none; }
 
 .outcome {
   display: grid;

@@ -1,10 +1,15 @@
-// The card that covers the map when a ride is over.
+// The card that covers the map when a ride is over, or the next one isn't ready.
 import ../dispatch
 import ../game
 import ../round { Stars, stars_for }
 import ./orders { dish_name }
 
 pub view Outcome() {
+  if dispatch.is_planning {
+    <div class="veil planning"><p role="status">"Finding a jam…"</p></div>
+    return
+  }
+
   if game.is_watching { return }
   match game.ride.status() {
     :riding => return
@@ -30,8 +35,12 @@ view Delivered() {
     <div class="row">
       <button on.click={game.start_over()}>"Ride again"</button>
       if game.job.next_level() is some(number) {
-        <button class="primary" autofocus on.click={dispatch.go_to_level(number)}>
+        <button class="primary" autofocus on.click={dispatch.go_to(:level(number))}>
           "Next round"
+        </button>
+      } else {
+        <button class="primary" autofocus on.click={dispatch.go_to(dispatch.random_jam())}>
+          "Random jam"
         </button>
       }
     </div>

@@ -18,3 +18,7 @@
 .level[aria-current="true"] { box-shadow: inset 0 0 0 2px var(--rider); }
 .level :global(svg) { width: 100%; height: 4.6rem; }
 .name { font-weight: 600; }
+
+.jams { display: grid; grid-template-columns: 1fr 1fr; gap: 0.5rem; margin-top: 0.5rem; }
+.jams button { height: 3rem; border: 0; border-radius: 12px; background: #ffffff0d; color: var(--gap-ring); font-weight: 600; }
+.jams button:hover { background: var(--panel-lit); }

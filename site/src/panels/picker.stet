@@ -3,6 +3,7 @@ import icons { Icon }
 import widgets/dialog
 import ../dispatch
 import ../game
+import ../job { Source }
 import ../levels { Level, levels }
 import ../picture/thumbnail { Thumbnail }
 import ../round { stars_for }
@@ -10,6 +11,11 @@ import ../scores
 import ./outcome { StarRow }
 
 pub view Picker(on.close) {
+  fn choose(source: Source) {
+    dispatch.go_to(source)
+    on.close()
+  }
+
   <dialog.Dialog class="picker" aria-label="Rounds" on.close={on.close()}>
     <header>
       <h2>"Rounds"</h2>
@@ -19,15 +25,16 @@ pub view Picker(on.close) {
     </header>
     <div class="levels">
       for i, level in levels key i {
-        <LevelButton
-          number={i + 1}
-          level={level}
-          on.choose={
-            dispatch.go_to_level(i + 1)
-            on.close()
-          }
-        />
+        <LevelButton number={i + 1} level={level} on.choose={choose(:level(i + 1))}/>
       }
+    </div>
+    <div class="jams">
+      <button on.click={choose(dispatch.todays_jam())}>
+        <Icon name={icons.calendar}/>"Today's jam"
+      </button>
+      <button on.click={choose(dispatch.random_jam())}>
+        <Icon name={icons.dices}/>"Random jam"
+      </button>
     </div>
   </dialog.Dialog>
 }
