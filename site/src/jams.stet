@@ -8,7 +8,8 @@ import ./streets { Streets }
 import ./town_plan { plan_streets }
 import ./traffic { Move, Taxi, Traffic }
 
-const taxi_percent = 76
+const taxi_percent = 80
+const settling_turns = 3
 const shortest_par = 20
 const slack = 5
 
@@ -41,7 +42,11 @@ fn fill_with_taxis(take streets: Streets, edit rng: Rng) -> Traffic? {
   // The rider takes the place of one of them.
   rng.shuffle(edit taxis)
   rider = try taxis.pop()
-  Traffic.of(streets, rider.spot, taxis)
+  var traffic = try Traffic.of(streets, rider.spot, taxis)
+
+  // The crossings start empty, so a few turns are needed before it looks like gridlock.
+  for _ in 0..settling_turns { traffic = try traffic.after(:wait) }
+  traffic
 }
 
 // A good route has to wait for the traffic now and then, but is mostly on the move.

@@ -8,9 +8,9 @@ path { fill: none; stroke-linecap: round; stroke-linejoin: round; }
 .lane-arrow { stroke: #6a7096; stroke-width: 6; }
 .lane-line { stroke: #8b90b3; stroke-width: 3; }
 
-.carpet { fill: #2fd67f38; stroke: var(--priority); stroke-width: 3.5; }
+.carpet { fill: #2fd67f38; stroke: var(--priority); stroke-width: 3; stroke-opacity: 0.7; }
 .carpet-arrow { stroke: var(--priority); stroke-width: 6; }
-.give-way { stroke: #ff5566; stroke-width: 6; }
+.give-way { stroke: #e5485a; stroke-width: 5; }
 
 .tunnel-dark { fill: #07070f; }
 .tunnel-lights { stroke: #f5c878; stroke-width: 5; stroke-dasharray: 0 14.6; }
