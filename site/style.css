@@ -7,6 +7,7 @@
   color-scheme: dark;
   --asphalt: #191a2c;
   --taxi: #ffc629;
+  --paint: var(--taxi);
   --rider: #ff4f9a;
   --gap-ring: #5fdcff;
   --priority: #3ddc8c;
@@ -15,6 +16,10 @@
   --quiet: #b1b5da;
   --turn-time: 220ms;
 }
+
+/* These are shared by the map and its legend. */
+.rolling { --beam: 1; }
+.held { --paint: #ff9838; }
 
 .noodles { --dish: #bb9bff; }
 .pizza { --dish: #ff8f5e; }
@@ -39,7 +44,7 @@ h1 em { margin-left: 0.1em; padding: 0.05em 0.45em 0.1em 0.35em; border: 2px das
 
 main {
   display: grid;
-  grid-template: "stage title" auto "stage tip" auto "stage tickets" auto "stage buttons" 1fr / minmax(0, 1fr) 21rem;
+  grid-template: "stage title" auto "stage tip" auto "stage tickets" auto "stage buttons" auto "stage key" 1fr / minmax(0, 1fr) 21rem;
   gap: 0.9rem 1.5rem;
   align-items: start;
 }
@@ -47,6 +52,7 @@ main.planning > :not(.stage), main.planning .commentary { visibility: hidden; }
 .stage { grid-area: stage; }
 .tickets { grid-area: tickets; }
 .buttons { grid-area: buttons; }
+.key { grid-area: key; }
 .map { position: relative; }
 .commentary { min-height: 1.5em; margin: 0.7rem 0 0; font-size: 1.1rem; text-align: center; }
 .commentary button { margin: -0.4rem 0 -0.4rem 0.6rem; }
@@ -60,7 +66,7 @@ main.planning > :not(.stage), main.planning .commentary { visibility: hidden; }
 .score div { display: block; }
 .score dd { margin: 0; font-size: 1.45rem; font-weight: 700; line-height: 1.2; font-variant-numeric: tabular-nums; }
 
-dialog { border: 0; border-radius: 18px; background: var(--panel); }
+dialog { width: 44rem; border: 0; border-radius: 18px; background: var(--panel); }
 dialog > header { display: flex; align-items: center; justify-content: space-between; }
 dialog > header h2 { margin: 0; }
 
@@ -68,7 +74,7 @@ dialog > header h2 { margin: 0; }
   .page { max-width: 36rem; padding: 0 0.6rem 1rem; }
   .page > header { height: 3.3rem; }
   h1 { font-size: 1.25rem; }
-  main { grid-template: "title" "tickets" "stage" "buttons" "tip" / minmax(0, 1fr); gap: 0.55rem; }
+  main { grid-template: "title" "tickets" "stage" "buttons" "tip" "key" / minmax(0, 1fr); gap: 0.55rem; }
   .title h2, .score dd { font-size: 1.15rem; }
   .commentary { margin-top: 0.45rem; font-size: 0.9rem; }
 }

@@ -1,4 +1,3 @@
-import icons { Icon }
 import ./commands
 import ./dispatch
 import ./game
@@ -7,17 +6,13 @@ import ./panels/commentary { Commentary }
 import ./panels/controls { Controls }
 import ./panels/orders { Orders }
 import ./panels/outcome { Outcome }
-import ./panels/picker { Picker }
+import ./panels/top_bar { TopBar }
 import ./picture/board { Board }
+import ./picture/legend { Legend }
 
 view Page() {
-  var is_picking = false
-
   <div class="page dark" on.keydown={if not dispatch.is_planning { commands.press(event) }}>
-    <header>
-      <h1>"Ride the " <em>"Gap"</em></h1>
-      <button class="ghost" on.click={@is_picking = true}><Icon name={icons.map}/>"Rounds"</button>
-    </header>
+    <TopBar/>
     <main class.planning={dispatch.is_planning}>
       <Briefing/>
       <div class="tickets"><Orders ride={game.ride}/></div>
@@ -29,7 +24,7 @@ view Page() {
         <Commentary/>
       </div>
       <div class="buttons"><Controls/></div>
+      <div class="key"><Legend/></div>
     </main>
-    if @is_picking { <Picker on.close={@is_picking = false}/> }
   </div>
 }

@@ -81,3 +81,13 @@ test "the food goes cold on its deadline, and Undo warms it up" {
   ride(tab, ">")
   expect dues(tab)[0] == "✓ on move 15" and tab.count(css(".outcome")) == 0
 }
+
+test "the help gives the rules and the keys, and closing it leaves the ride alone" {
+  tab = open_tab("/")
+  ride(tab, "..")
+  tab.click("How to play")
+  expect tab.is_visible("The green lane wins a crossing.") and tab.is_visible("Ride left")
+  tab.click("Close")
+  ride(tab, ".")
+  expect score(tab)[0] == "3" and tab.count(css("dialog")) == 0
+}

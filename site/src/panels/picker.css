@@ -1,5 +1,3 @@
-.picker { width: 44rem; }
-
 .levels { display: grid; grid-template-columns: repeat(auto-fill, minmax(min(8.6rem, 30%), 1fr)); gap: 0.5rem; }
 
 .level {

@@ -1,6 +1,5 @@
 // The dialog for choosing a round.
 import icons { Icon }
-import widgets/dialog
 import ../dispatch
 import ../game
 import ../job { Source }
@@ -8,6 +7,7 @@ import ../levels { Level, levels }
 import ../picture/thumbnail { Thumbnail }
 import ../round { stars_for }
 import ../scores
+import ./modal { Modal }
 import ./outcome { StarRow }
 
 pub view Picker(on.close) {
@@ -16,13 +16,7 @@ pub view Picker(on.close) {
     on.close()
   }
 
-  <dialog.Dialog class="picker" aria-label="Rounds" on.close={on.close()}>
-    <header>
-      <h2>"Rounds"</h2>
-      <button class="ghost icon" aria-label="Close" on.click={on.close()}>
-        <Icon name={icons.x}/>
-      </button>
-    </header>
+  <Modal title="Rounds" on.close={on.close()}>
     <div class="levels">
       for i, level in levels key i {
         <LevelButton number={i + 1} level={level} on.choose={choose(:level(i + 1))}/>
@@ -36,7 +30,7 @@ pub view Picker(on.close) {
         <Icon name={icons.dices}/>"Random jam"
       </button>
     </div>
-  </dialog.Dialog>
+  </Modal>
 }
 
 view LevelButton(number: Int, level: Level, on.choose) {

@@ -1,9 +1,5 @@
 .ring { fill: #4fd8ff1f; stroke: var(--gap-ring); stroke-width: 4; stroke-dasharray: 9 8.28; stroke-linecap: round; }
 
-.cab { --paint: var(--taxi); }
-.rolling { --beam: 1; }
-.held { --paint: #ff9838; }
-
 /* The rider goes first and the taxis follow, or the other way round when a move is taken back. */
 .went-north { --from: 0 100px; }
 .went-east { --from: -100px 0; }

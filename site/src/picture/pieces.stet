@@ -13,7 +13,7 @@ pub view Pieces(traffic: Traffic, before: Traffic, rider_heading: Heading) {
   for spot in @streets.spots() key spot {
     if not traffic.is_gap(spot) { continue }
     <Sliding kind="gap" streets={@streets} from={gap_origin(before, traffic, spot)} to={spot}>
-      <circle class="ring" r="33"/>
+      <GapRing/>
     </Sliding>
   }
   for i, taxi in traffic.taxis key taxi.spot {
@@ -21,7 +21,7 @@ pub view Pieces(traffic: Traffic, before: Traffic, rider_heading: Heading) {
     <Sliding kind="taxi" streets={@streets} from={earlier.spot} to={taxi.spot}>
       <g transform={facing(taxi.heading)}>
         <g
-          class="cab turned-{earlier.heading.turns_to(taxi.heading)}"
+          class="turned-{earlier.heading.turns_to(taxi.heading)}"
           class.rolling={traffic.will_roll(taxi)}
           class.held={@held.has(taxi)}
         >
@@ -40,6 +40,8 @@ pub view Pieces(traffic: Traffic, before: Traffic, rider_heading: Heading) {
     <g transform={facing(rider_heading)}><Scooter/></g>
   </Sliding>
 }
+
+pub view GapRing() { <circle class="ring" r="33"/> }
 
 // A gap comes from the square that the taxi which left it has rolled into.
 fn gap_origin(before: Traffic, traffic: Traffic, gap: Spot) -> Spot {

@@ -32,16 +32,18 @@ view Lane(streets: Streets, spot: Spot, arrow: Heading) {
 // The lane with priority has a green arrow under it, and the other has a red line to wait at.
 view Crossing(streets: Streets, spot: Spot, priority: Heading) {
   <g class="crossing" transform={at(spot)}>
-    <g class="priority" transform={facing(priority)}>
-      <path class="carpet" d="M-48 -40h72l24 40l-24 40h-72z"/>
-      <path class="carpet-arrow" d="M-24 0h44m-15 -16l16 16l-16 16"/>
-    </g>
+    <g class="priority" transform={facing(priority)}><PriorityMark/></g>
     for heading in Heading.all {
       if heading != priority and flows(streets, streets.next(spot, heading.opposite()), heading) {
         <path class="give-way" transform={facing(heading)} d="M-53 -38v76"/>
       }
     }
   </g>
+}
+
+pub view PriorityMark() {
+  <path class="carpet" d="M-48 -40h72l24 40l-24 40h-72z"/>
+  <path class="carpet-arrow" d="M-24 0h44m-15 -16l16 16l-16 16"/>
 }
 
 // These are drawn over the taxis, which drive into one and come out of the one opposite.
