@@ -9,6 +9,10 @@ import ./panels/outcome { Outcome }
 import ./panels/top_bar { TopBar }
 import ./picture/board { Board }
 import ./picture/legend { Legend }
+import ./sound { Speaker }
+import ./speaker { WebSpeaker }
+
+with Speaker = WebSpeaker {}
 
 view Page() {
   <div class="page dark" on.keydown={if not dispatch.is_planning { commands.press(event) }}>

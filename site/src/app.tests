@@ -1,7 +1,7 @@
 import test_tabs { css, open_tab, role }
-import ./player { commentary, dues, first_route, ride, rider_at, score }
+import ./player { SilentSpeaker, commentary, dues, first_route, ride, rider_at, score }
 
-with test_tabs
+with test_tabs, sound.Speaker = SilentSpeaker {}
 
 test "the page opens on the first level, with nothing to undo" {
   tab = open_tab("/")

@@ -1,7 +1,8 @@
 import test_tabs { BrowserTab, becomes_true, css, open_blank_tab, open_tab, role, wait }
-import ./player { first_route, heading, ride, score }
+import ./player { SilentSpeaker, first_route, heading, ride, score }
+import ./sound
 
-with test_tabs
+with test_tabs, sound.Speaker = SilentSpeaker {}
 
 test "every level can be won from the keyboard, one after another" {
   set_time_limit(120s)

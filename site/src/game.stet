@@ -5,6 +5,7 @@ import ./ride { Ride }
 import ./scene { Scene }
 import ./scores
 import ./solver { Answer, Search }
+import ./sound
 import ./traffic { Move }
 
 // What the line under the map has to say about the last thing that was tried.
@@ -48,12 +49,23 @@ pub fn play(move: Move) {
   next = @ride.after(move) else {
     is_taxi = @ride.traffic.has_taxi(@ride.traffic.target(move))
     @notice = if is_taxi { :blocked_by_taxi } else { :blocked_by_wall }
+    if is_taxi { sound.play(:horn) }
     return
   }
 
   @history.record(@ride)
   @own = @own.then(next)
   if next.status() == :delivered { scores.record(@job.name, next.clock) }
+  sound.play(cue_for(move, next))
+}
+
+fn cue_for(move: Move, after: Ride) -> sound.Cue {
+  match after.status() {
+    :delivered => :win
+    :cold => :cold
+    :riding if after.just_delivered() is not none => :delivery
+    :riding => if move == :wait { :wait } else { :ride }
+  }
 }
 
 pub fn take_back() {

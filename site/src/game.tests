@@ -1,7 +1,7 @@
 import test_tabs { BrowserTab, becomes_true, css, open_tab, role, wait }
-import ./player { commentary, dues, ride, score }
+import ./player { SilentSpeaker, commentary, dues, ride, score }
 
-with test_tabs
+with test_tabs, sound.Speaker = SilentSpeaker {}
 
 fn finish_thinking(tab: BrowserTab) {
   expect becomes_true(60s, () => commentary(tab) != "Reading the traffic…")

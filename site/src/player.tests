@@ -1,5 +1,6 @@
 // What the page tests share: steps that a player takes, and ways to read the screen.
-import test_tabs { BrowserTab, css, role }
+import test_tabs { BrowserTab, css }
+import ./sound { Cue, Speaker }
 
 // Presses the key for each move, in the notation of notation.stet.
 pub fn ride(tab: BrowserTab, route: Str) {
@@ -29,3 +30,10 @@ pub fn heading(tab: BrowserTab) -> List<Text> { tab.texts(css(".title hgroup > *
 
 // The first level's route delivers on moves 3, 7 and 12, and the deadlines are 12 moves later.
 pub const first_route = "..>.<<v^<<<v"
+
+// The simulated browser has no Web Audio.
+pub data SilentSpeaker {}
+
+pub SilentSpeaker is Speaker {
+  fn play(self, _cue: Cue) {}
+}

@@ -31,6 +31,11 @@ pub fn Ride.new(take traffic: Traffic, deadline_of: fn(Dish) -> Int) -> Ride {
 
 pub fn Ride.order(self, dish: Dish) -> Order { @orders[Int(dish)] }
 
+// Returns the dish that the latest move delivered, if any.
+pub fn Ride.just_delivered(self) -> Dish? {
+  @orders.first_where(order => order.arrival == @clock)?.dish
+}
+
 // An order is cold once there's no move left in which to deliver it.
 pub fn Ride.is_cold(self, order: Order) -> Bool {
   order.arrival is none and @clock >= order.deadline

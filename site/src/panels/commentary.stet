@@ -41,9 +41,7 @@ table instruction(move: Move) -> Str {
 
 fn describe(ride: Ride) -> Text {
   if ride.status() == :cold { return "Out of time." }
-  if ride.orders.first_where(order => order.arrival == ride.clock) is some(order) {
-    return "{dish_name(order.dish)} delivered!"
-  }
+  if ride.just_delivered() is some(dish) { return "{dish_name(dish)} delivered!" }
 
   held = ride.traffic.held_up().size
   holding = if held == 0 { "" } else { "You're holding up {held.with_noun("taxi", "taxis")}. " }

@@ -1,7 +1,8 @@
 import test_tabs { BrowserTab, css, open_tab }
-import ../player { commentary, ride, rider_at, score }
+import ../player { SilentSpeaker, commentary, ride, rider_at, score }
+import ../sound
 
-with test_tabs
+with test_tabs, sound.Speaker = SilentSpeaker {}
 
 // Lists the squares that the matching pieces are drawn in, as "x,y" in reading order.
 fn squares(tab: BrowserTab, piece: Str) -> List<Text> {
