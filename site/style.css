@@ -66,6 +66,7 @@ main.planning > :not(.stage), main.planning .commentary { visibility: hidden; }
 .score div { display: block; }
 .score dd { margin: 0; font-size: 1.45rem; font-weight: 700; line-height: 1.2; font-variant-numeric: tabular-nums; }
 
+.veil button:not(.primary), .commentary button { border: 0; background: var(--panel-lit); }
 dialog { width: 44rem; border: 0; border-radius: 18px; background: var(--panel); }
 dialog > header { display: flex; align-items: center; justify-content: space-between; }
 dialog > header h2 { margin: 0; }

@@ -91,3 +91,11 @@ test "the help gives the rules and the keys, and closing it leaves the ride alon
   ride(tab, ".")
   expect score(tab)[0] == "3" and tab.count(css("dialog")) == 0
 }
+
+test "the page fits a small phone, with the buttons for riding in sight" {
+  tab = open_tab("/?round=12")
+  tab.resize(360, 740)
+  expect not tab.overflows_horizontally(css("html"))
+  pad = tab.bounding_box(css(".pad"))
+  expect pad.y + pad.height <= 740.0
+}

@@ -75,7 +75,7 @@ pub const levels: List<Level> = [
   },
   Level {
     name: "Figure Eight",
-    tip: "Taxis can't follow you down an alley. Use one to get ahead of a gap.",
+    tip: "Taxis can't follow you into an alley, so it's a place to let them go by.",
     slack: 5,
     street: """
       ## 3. ## ## 1. ## ## ## ##
@@ -90,7 +90,7 @@ pub const levels: List<Level> = [
   },
   Level {
     name: "The Squeeze",
-    tip: "Gaps collect in front of you while you wait. Save up two, and you can step out and back in.",
+    tip: "Gaps collect in front of you while you wait. Save some up, and you'll get back out of a doorway sooner.",
     slack: 5,
     street: """
       ## ## ## ## vv ^. ## 2. ##

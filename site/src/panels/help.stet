@@ -32,7 +32,7 @@ pub view Help(on.close) {
       <div>
         <shortcuts.Sheet commands={commands}/>
         <p>
-          "W, A, S and D ride too. Or tap a square beside the rider, and tap the rider to wait."
+          "W, A, S and D ride too. Or tap a square beside the rider, and tap the rider to wait. Since Space waits, press a button with Enter."
         </p>
       </div>
     </div>

@@ -32,5 +32,5 @@
 .outcome .earned:nth-child(2) { animation-delay: 700ms; }
 .outcome .earned:nth-child(3) { animation-delay: 850ms; }
 
-@keyframes appear { from { opacity: 0; } }
+@keyframes appear { from { opacity: 0; pointer-events: none; } }
 @keyframes pop { from { scale: 0; } 70% { scale: 1.35; } }

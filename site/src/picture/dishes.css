@@ -21,6 +21,9 @@ path.noodles { fill: none; stroke: #ffe08a; stroke-width: 4; }
 .moves-left { fill: #14142a; font-size: 24px; font-weight: 800; text-anchor: middle; }
 .tick { fill: none; stroke: var(--dish); stroke-width: 8; }
 
-.served { opacity: 0.6; }
 .served .spill { opacity: 0; }
-.served .porch { filter: none; }
+.served .porch { filter: none; opacity: 0.5; }
+
+.burst { fill: none; stroke: var(--dish); stroke-width: 10; opacity: 0; animation: burst 600ms 150ms ease-out; }
+
+@keyframes burst { from { opacity: 1; } to { scale: 2.6; } }

@@ -46,6 +46,7 @@ pub view Doorway(streets: Streets, spot: Spot, order: Order, clock: Int) {
       <rect class="tag" x="-24" y="11" width="48" height="28" rx="14"/>
       <text class="moves-left" y="33.5">"{order.deadline - clock}"</text>
     } else {
+      <circle class="burst" r="50"/>
       <path class="tick" d="M-15 1l11 11l20 -23"/>
     }
   </g>

@@ -2,8 +2,8 @@ path { fill: none; stroke-linecap: round; stroke-linejoin: round; }
 
 .curb { stroke: #5c6183; stroke-width: 107; }
 .asphalt { stroke: var(--asphalt); stroke-width: 101; }
-.alley { stroke: #23243a; stroke-width: 62; }
-.alley-cobbles { stroke: var(--rider); stroke-width: 6; stroke-dasharray: 0 25; opacity: 0.55; }
+.alley { stroke: var(--asphalt); stroke-width: 62; }
+.alley-dots { stroke: var(--rider); stroke-width: 6; stroke-dasharray: 0 25; opacity: 0.75; }
 
 .lane-arrow { stroke: #6a7096; stroke-width: 6; }
 .lane-line { stroke: #8b90b3; stroke-width: 3; }

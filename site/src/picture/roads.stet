@@ -3,13 +3,15 @@ import ../streets { Heading, Spot, Streets }
 import ./placing { at, beside, facing, margin, square }
 
 pub view Roads(streets: Streets) {
-  live spots = streets.spots()
+  live roads = trace(streets, road_links(streets))
+  live alleys = trace(streets, alley_links(streets))
 
-  <path class="alley" d={trace(streets, alley_links(streets))}/>
-  <path class="alley-cobbles" d={trace(streets, alley_links(streets))}/>
-  <path class="curb" d={trace(streets, road_links(streets))}/>
-  <path class="asphalt" d={trace(streets, road_links(streets))}/>
-  for spot in @spots key spot {
+  // An alley cuts through the curb, and the asphalt covers its end.
+  <path class="curb" d={@roads}/>
+  <path class="alley" d={@alleys}/>
+  <path class="alley-dots" d={@alleys}/>
+  <path class="asphalt" d={@roads}/>
+  for spot in streets.spots() key spot {
     match streets.ground(spot) {
       :lane(arrow) => <Lane streets={streets} spot={spot} arrow={arrow}/>
       :crossing(priority) => <Crossing streets={streets} spot={spot} priority={priority}/>
