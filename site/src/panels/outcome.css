@@ -20,6 +20,7 @@
   background: var(--panel);
   box-shadow: 0 20px 60px #000a;
   text-align: center;
+  animation: grow 250ms 350ms backwards;
 }
 .outcome h2 { margin: 0; font-size: clamp(1.2rem, 3vw, 1.7rem); }
 .outcome p { margin: 0 0 0.4rem; color: var(--quiet); }
@@ -32,5 +33,6 @@
 .outcome .earned:nth-child(2) { animation-delay: 700ms; }
 .outcome .earned:nth-child(3) { animation-delay: 850ms; }
 
-@keyframes appear { from { opacity: 0; pointer-events: none; } }
+@keyframes appear { from { opacity: 0; } }
+@keyframes grow { from { scale: 0; } }
 @keyframes pop { from { scale: 0; } 70% { scale: 1.35; } }
