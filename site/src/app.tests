@@ -99,3 +99,18 @@ test "the page fits a small phone, with the buttons for riding in sight" {
   pad = tab.bounding_box(css(".pad"))
   expect pad.y + pad.height <= 740.0
 }
+
+test "a ticket's bar shrinks with its time, and turns urgent for the last three moves" {
+  tab = open_tab("/")
+  ride(tab, ".".repeat(11))
+  expect tab.count(css(".urgent")) == 0
+  ride(tab, ".")
+  expect tab.texts(css(".urgent strong")) == ["Noodles"]
+  expect tab.attribute(css(".ticket.noodles .heat div"), "style")?.contains("20%") == true
+  expect tab.attribute(css(".ticket.dumplings .heat div"), "style")?.contains("50%") == true
+}
+
+test "nothing that's clicked at random breaks the page" {
+  set_time_limit(120s)
+  open_tab("/").run_random_steps(150)
+}

@@ -45,6 +45,9 @@ pub fn Ride.status(self) -> Status {
   claim (result == :delivered)
     == every order in @orders { order.arrival is some(time) and time <= order.deadline }
 
+  claim (result == :cold)
+    == any order in @orders { order.arrival is none and order.deadline <= @clock }
+
   if @orders.all(order => order.arrival is not none) { return :delivered }
   if @orders.any(order => @is_cold(order)) { :cold } else { :riding }
 }

@@ -47,6 +47,11 @@ pub fn Streets.ground(self, spot: Spot) -> Ground {
 
 // Returns the next square along. A street that leaves one edge comes back at the opposite one.
 pub fn Streets.next(self, spot: Spot, heading: Heading) -> Spot {
+  claim if 0 <= spot.x < @width and 0 <= spot.y < @rows.size {
+    result.x == (spot.x + heading.dx + @width) % @width
+      and result.y == (spot.y + heading.dy + @rows.size) % @rows.size
+  }
+
   Spot { x: wrap(spot.x + heading.dx, @width), y: wrap(spot.y + heading.dy, @rows.size) }
 }
 

@@ -38,6 +38,11 @@ pub fn Traffic.has_taxi(self, spot: Spot) -> Bool { @taxis.any(taxi => taxi.spot
 
 // A gap is a square of road with nobody in it.
 pub fn Traffic.is_gap(self, spot: Spot) -> Bool {
+  claim result
+    == (@streets.ground(spot) is :lane(_) | :crossing(_)
+      and spot != @rider
+      and every taxi in @taxis { taxi.spot != spot })
+
   @streets.ground(spot).is_road() and spot != @rider and not @has_taxi(spot)
 }
 
@@ -54,6 +59,9 @@ pub fn Traffic.target(self, move: Move) -> Spot {
 
 // The rider may go any way, even against the arrows, but only into an empty square.
 pub fn Traffic.allows(self, move: Move) -> Bool {
+  // The rider is never left with nothing to do.
+  claim if move == :wait { result }
+
   target = @target(move)
   @streets.ground(target) is not :building and not @has_taxi(target)
 }
@@ -134,9 +142,17 @@ spec fn follows_the_rules(before: Traffic, after: Traffic) -> Bool {
     }
 }
 
-// A taxi stays as it is, or follows its arrow for one square, into one that was already empty.
+// A taxi stays as it is, or follows its arrow for one square, into one that was already empty. It
+// turns only to follow the arrow of that square.
 spec fn stays_or_creeps(before: Traffic, taxi: Taxi, later: Taxi) -> Bool {
-  later == taxi or (later.spot == before.ahead(taxi) and before.is_gap(later.spot))
+  ground = before.streets.ground(later.spot)
+  is_steered = if ground is :lane(arrow) {
+    later.heading == arrow
+  } else {
+    later.heading == taxi.heading
+  }
+
+  later == taxi or (later.spot == before.ahead(taxi) and before.is_gap(later.spot) and is_steered)
 }
 
 // A taxi in the marked lane always gets an empty crossing, and goes straight on.

@@ -54,3 +54,18 @@ test "a click beside the rider rides there, and a click on the rider waits" {
   expect rider_at(tab, 6, 5) and score(tab)[0] == "2"
   expect commentary(tab) == "There's a taxi in the way."
 }
+
+test "a taxi in a tunnel is drawn leaving one edge and coming in at the other" {
+  tab = open_tab("/?round=3")
+  ride(tab, ".")
+  expect squares(tab, ".leaving:has(.body)") == ["4,7"]
+  expect squares(tab, ".taxi:has(.went-south)") == ["4,0"]
+}
+
+test "Undo slides the pieces back, and the rider still faces the same way" {
+  tab = open_tab("/")
+  ride(tab, "<")
+  tab.press("z")
+  expect tab.count(css(".rider .went-east > [transform='rotate(180)']")) == 1
+  expect squares(tab, ".taxi:has(.went-west)") == ["2,1", "4,1"]
+}
