@@ -60,7 +60,7 @@ test "a hint says when it's too late, and offers to rewind" {
 
 test "a move stops a rewind, and no stale advice comes after it" {
   tab = open_tab("/?round=3")
-  ride(tab, ".".repeat(12))
+  ride(tab, ".".repeat(20))
   tab.click("Rewind")
   ride(tab, ".")
   moves = score(tab)

@@ -31,7 +31,7 @@ pub const levels: List<Level> = [
   Level {
     name: "Oncoming",
     tip: "You can ride against the arrows, and hop from one lane to the other, as long as the square is empty.",
-    slack: 7,
+    slack: 10,
     street: """
       ## ## ## ## ## ## ## ## ##
       ## ## ## ## ## v. << ## ##
@@ -46,7 +46,7 @@ pub const levels: List<Level> = [
   Level {
     name: "Hold the Line",
     tip: "The green lane always wins the crossing. Stand in its way, and the cross street finally gets to move.",
-    slack: 7,
+    slack: 15,
     street: """
       ## ## ## 1. v. ## ## ## ##
       ## ## ## ## v@ ## ## ## ##

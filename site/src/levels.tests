@@ -1,5 +1,6 @@
 import ./helpers { expect_sound_map }
 import ./solver
+import ./traffic { all_moves }
 
 test "every level has a sound map" {
   for level in levels { expect_sound_map(level.round().start.traffic.streets) }
@@ -16,3 +17,13 @@ test "no route beats par" {
 
 // Saved scores are kept by name.
 expect Set.of(levels.map(level => level.name)).size == levels.size
+
+test "the rounds that teach the game survive any first move" {
+  set_time_limit(120s)
+  for level in levels[..3] {
+    start = level.round().start
+    for ride in all_moves.filter_map(move => start.after(move)) {
+      expect solver.solve(ride, 100_000) is some(:route(_))
+    }
+  }
+}
