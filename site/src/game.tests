@@ -109,3 +109,12 @@ test "a hint that's still being worked out is dropped when the rider moves" {
   wait(5s)
   expect tab.count(css(".hinted")) == 0 and score(tab)[0] == "1"
 }
+
+test "a rider whom no gap will reach is told so, and not to wait" {
+  tab = open_tab("/?round=7")
+  ride(tab, ".".repeat(7))
+  expect commentary(tab).starts_with("Gridlock! No gap will come in time.")
+  tab.click("Rewind")
+  finish_thinking(tab)
+  expect hint(tab).contains("You can finish")
+}

@@ -82,6 +82,17 @@ pub fn Ride.after(self, move: Move) -> Ride? {
   Ride { traffic, orders, clock }
 }
 
+// It's true if the rider is boxed in, and no gap will come before the food is cold.
+pub fn Ride.is_trapped(self) -> Bool {
+  var ride = self
+  while ride.status() == :riding {
+    if not ride.traffic.is_rider_boxed_in() { return false }
+    ride = ride.after(:wait) else panic("the rider can always wait")
+  }
+
+  ride.status() == :cold
+}
+
 // Plays a whole route, by the same function that the player's moves go through.
 pub fn Ride.replayed(self, route: [Move]) -> Ride? {
   claim result == @after_each(route)

@@ -1,4 +1,4 @@
-import ./helpers { moves, three_doors }
+import ./helpers { moves, street, three_doors }
 
 fn ridden(deadlines: [Int], route: Str) -> Ride? {
   Ride(three_doors(), dish => deadlines[Int(dish)]).replayed(moves(route))
@@ -25,4 +25,11 @@ test "the doorways can be reached in any order" {
 
 test "staying in a doorway, or going back to it, doesn't deliver again" {
   expect arrivals("^..v^") == [some(1), none, none]
+}
+
+test "a rider is trapped only if the gap comes too late to use" {
+  // The gap takes two waits to reach the square in front of the rider.
+  traffic = street(">> >@ >> >> >.\n## ## ## ## ##")
+  expect not Ride(traffic, _ => 3).is_trapped()
+  expect Ride(traffic, _ => 2).is_trapped()
 }

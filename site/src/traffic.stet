@@ -66,6 +66,8 @@ pub fn Traffic.allows(self, move: Move) -> Bool {
   @streets.ground(target) is not :building and not @has_taxi(target)
 }
 
+pub fn Traffic.is_rider_boxed_in(self) -> Bool { Heading.all.all(way => not @allows(:go(way))) }
+
 // Plays one turn: the rider moves, and then the taxis creep. It's none if the move is blocked.
 pub fn Traffic.after(self, move: Move) -> Traffic? {
   claim (result is none) == not @allows(move)

@@ -1,7 +1,7 @@
 // The line under the map, which says what just happened and what the rider could do next.
 import ../game { Notice }
 import ../ride { Ride }
-import ../traffic { Move, all_moves }
+import ../traffic { Move }
 import ./orders { dish_name }
 
 pub view Commentary() {
@@ -12,13 +12,18 @@ pub view Commentary() {
       "Reading the traffic…"
     } else if game.notice is some(notice) {
       "{explain(notice)}"
-      if notice == :hopeless {
-        <button class="small" on.click={game.rewind()}>"Rewind"</button>
-      }
+      if notice == :hopeless { <RewindButton/> }
+    } else if game.ride.status() == :riding and game.ride.is_trapped() {
+      "Gridlock! No gap will come in time."
+      <RewindButton/>
     } else {
       "{describe(game.ride)}"
     }
   </p>
+}
+
+view RewindButton() {
+  <button class="small" on.click={game.rewind()}>"Rewind"</button>
 }
 
 fn explain(notice: Notice) -> Text {
@@ -45,6 +50,10 @@ fn describe(ride: Ride) -> Text {
 
   held = ride.traffic.held_up().size
   holding = if held == 0 { "" } else { "You're holding up {held.with_noun("taxi", "taxis")}. " }
-  is_boxed_in = all_moves.all(move => move == :wait or not ride.traffic.allows(move))
-  holding + if is_boxed_in { "Boxed in, so wait for a gap." } else { "Ride on, or wait." }
+  holding
+    + if ride.traffic.is_rider_boxed_in() {
+      "Boxed in, so wait for a gap."
+    } else {
+      "Ride on, or wait."
+    }
 }
