@@ -17,11 +17,6 @@ pub view Picker(on.close) {
   }
 
   <Modal title="Rounds" on.close={on.close()}>
-    <div class="levels">
-      for i, level in levels key i {
-        <LevelButton number={i + 1} level={level} on.choose={choose(:level(i + 1))}/>
-      }
-    </div>
     <div class="jams">
       <button on.click={choose(dispatch.todays_jam())}>
         <Icon name={icons.calendar}/>"Today's jam"
@@ -29,6 +24,11 @@ pub view Picker(on.close) {
       <button on.click={choose(dispatch.random_jam())}>
         <Icon name={icons.dices}/>"Random jam"
       </button>
+    </div>
+    <div class="levels">
+      for i, level in levels key i {
+        <LevelButton number={i + 1} level={level} on.choose={choose(:level(i + 1))}/>
+      }
     </div>
   </Modal>
 }
