@@ -1,5 +1,5 @@
 import test_tabs { BrowserTab, becomes_true, css, open_blank_tab, open_tab, role, wait }
-import ./player { SilentSpeaker, first_route, heading, ride, score }
+import ./player { SilentSpeaker, dues, first_route, heading, ride, score }
 import ./sound
 
 with test_tabs, sound.Speaker = SilentSpeaker {}
@@ -115,4 +115,12 @@ test "leaving while a jam is being planned drops the jam" {
   tab.back()
   wait(10s)
   expect heading(tab)[1] == "Oncoming" and not tab.is_visible("Finding a jam…")
+}
+
+// Links and saved scores rely on this, so a change to how jams are made has to be deliberate.
+test "a jam's number goes on giving the same round" {
+  tab = open_tab("/?jam=20270109")
+  finish_planning(tab)
+  expect score(tab) == ["0", "30"]
+  expect dues(tab) == ["24 moves left", "35 moves left", "15 moves left"]
 }
