@@ -114,3 +114,17 @@ test "nothing that's clicked at random breaks the page" {
   set_time_limit(120s)
   open_tab("/").run_random_steps(150)
 }
+
+test "a delivered order's bar stops shrinking" {
+  tab = open_tab("/")
+  ride(tab, "..>....")
+  expect tab.attribute(css(".ticket.noodles .heat div"), "style")?.contains("80%") == true
+}
+
+test "a key that's held down makes only one move" {
+  tab = open_tab("/")
+  tab.key_down("space")
+  tab.key_repeat("space")
+  tab.key_up("space")
+  expect score(tab)[0] == "1"
+}

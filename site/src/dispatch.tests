@@ -124,3 +124,11 @@ test "a jam's number goes on giving the same round" {
   expect score(tab) == ["0", "30"]
   expect dues(tab) == ["24 moves left", "35 moves left", "15 moves left"]
 }
+
+test "the keys don't ride the last round while a jam is being planned" {
+  tab = open_tab("/?round=2")
+  tab.click("Rounds")
+  tab.click("Random jam")
+  ride(tab, ".")
+  expect tab.is_visible("Finding a jam…") and sound.Speaker.play.calls.is_empty()
+}
