@@ -60,7 +60,12 @@ pub fn Traffic.target(self, move: Move) -> Spot {
 // The rider may go any way, even against the arrows, but only into an empty square.
 pub fn Traffic.allows(self, move: Move) -> Bool {
   // The rider is never left with nothing to do.
-  claim if move == :wait { result }
+  claim if move == :wait { result and @target(move) == @rider }
+  claim if move is :go(heading) {
+    square = @streets.next(@rider, heading)
+    is_empty = every taxi in @taxis { taxi.spot != square }
+    @target(move) == square and result == (is_empty and @streets.ground(square) != :building)
+  }
 
   target = @target(move)
   @streets.ground(target) is not :building and not @has_taxi(target)
