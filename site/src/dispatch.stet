@@ -17,7 +17,9 @@ pub var is_planning = false
 task follow_address {
   restart on router.url
 
-  source = asked_source() else :level(scores.next_level())
+  // The first unfinished round changes as the player goes on, so it's written into the address,
+  // which starts this task again.
+  source = asked_source() else return router.replace("?round={scores.next_level()}")
   @is_planning = source is :jam(_)
   job = match source {
     :level(number) => level_job(number)

@@ -132,3 +132,21 @@ test "the keys don't ride the last round while a jam is being planned" {
   ride(tab, ".")
   expect tab.is_visible("Finding a jam…") and sound.Speaker.play.calls.is_empty()
 }
+
+test "a reload keeps the round, even if the page was opened with none in its address" {
+  tab = open_tab(each("/", "/?round=13", "/?jam=x"))
+  ride(tab, first_route)
+  tab.click("Ride again")
+  tab.reload()
+  expect heading(tab)[1] == "First Shift" and score(tab) == ["0", "12", "12"]
+}
+
+test "Back returns to the round that was opened with none in its address, and Forward still works" {
+  tab = open_tab("/")
+  ride(tab, first_route)
+  tab.click("Next round")
+  tab.back()
+  expect heading(tab)[1] == "First Shift"
+  tab.forward()
+  expect heading(tab)[1] == "Oncoming"
+}
