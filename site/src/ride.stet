@@ -21,6 +21,8 @@ pub type Ride {
 
 pub fn Ride.new(take traffic: Traffic, deadline_of: fn(Dish) -> Int) -> Ride {
   claim result.clock == 0 and result.orders.all(order => order.arrival is none)
+  claim result.traffic == traffic
+  claim every order in result.orders { order.deadline == deadline_of(order.dish) }
 
   Ride {
     traffic,

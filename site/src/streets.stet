@@ -33,7 +33,11 @@ pub type Ground =
   | crossing(priority: Heading)
 
 // Taxis keep to the road. The rider can also use alleys and doorways.
-pub fn Ground.is_road(self) -> Bool { self is :lane(_) | :crossing(_) }
+pub fn Ground.is_road(self) -> Bool {
+  claim result == (self is not :building | :alley | :doorway(_))
+
+  self is :lane(_) | :crossing(_)
+}
 
 pub data Streets { width: Size, rows: List<List<Ground>> }
 
@@ -41,6 +45,12 @@ pub fn Streets.height(self) -> Size { @rows.size }
 
 // Everything beyond the map counts as a building.
 pub fn Streets.ground(self, spot: Spot) -> Ground {
+  claim if @is_on_map(spot) and spot.x < @rows[spot.y].size {
+    result == @rows[spot.y][spot.x]
+  } else {
+    result == :building
+  }
+
   if not (0 <= spot.x < @width and 0 <= spot.y < @rows.size) { return :building }
   @rows[spot.y].get(spot.x) else :building
 }
@@ -52,7 +62,24 @@ pub fn Streets.next(self, spot: Spot, heading: Heading) -> Spot {
       and result.y == (spot.y + heading.dy + @rows.size) % @rows.size
   }
 
+  claim if @is_on_map(spot) { @is_step(spot, heading, result) }
+
   Spot { x: wrap(spot.x + heading.dx, @width), y: wrap(spot.y + heading.dy, @rows.size) }
+}
+
+pub spec fn Streets.is_on_map(self, spot: Spot) -> Bool {
+  0 <= spot.x < @width and 0 <= spot.y < @rows.size
+}
+
+// What it is to follow an arrow for one square, worded without `next` or the table of headings.
+pub spec fn Streets.is_step(self, from: Spot, arrow: Heading, to: Spot) -> Bool {
+  (right, bottom) = (@width - 1, @rows.size - 1)
+  match arrow {
+    :north => to.x == from.x and to.y == if from.y == 0 { bottom } else { from.y - 1 }
+    :east => to.y == from.y and to.x == if from.x == right { 0 } else { from.x + 1 }
+    :south => to.x == from.x and to.y == if from.y == bottom { 0 } else { from.y + 1 }
+    :west => to.y == from.y and to.x == if from.x == 0 { right } else { from.x - 1 }
+  }
 }
 
 fn wrap(position: Int, size: Size) -> Int {

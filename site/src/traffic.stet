@@ -25,6 +25,17 @@ pub type Traffic {
 
 // Returns none if anyone would start in a wall or on top of someone else.
 pub fn Traffic.of(take streets: Streets, rider: Spot, taxis: [Taxi]) -> Traffic? {
+  claim if result is some(made) {
+    made.streets == Frozen.of(streets) and made.rider == rider and made.taxis == taxis
+  }
+
+  claim (result is none)
+    == (streets.ground(rider) == :building or any i, taxi in taxis {
+      taxi.spot == rider
+        or not streets.ground(taxi.spot).is_road()
+        or any j in 0..i { taxis[j].spot == taxi.spot }
+    })
+
   if streets.ground(rider) is :building { return none }
   for i, taxi in taxis {
     if taxi.spot == rider or not streets.ground(taxi.spot).is_road() { return none }
@@ -34,7 +45,11 @@ pub fn Traffic.of(take streets: Streets, rider: Spot, taxis: [Taxi]) -> Traffic?
   Traffic { streets: Frozen.of(streets), rider, taxis: copy taxis }
 }
 
-pub fn Traffic.has_taxi(self, spot: Spot) -> Bool { @taxis.any(taxi => taxi.spot == spot) }
+pub fn Traffic.has_taxi(self, spot: Spot) -> Bool {
+  claim result == any taxi in @taxis { taxi.spot == spot }
+
+  @taxis.any(taxi => taxi.spot == spot)
+}
 
 // A gap is a square of road with nobody in it.
 pub fn Traffic.is_gap(self, spot: Spot) -> Bool {
@@ -47,7 +62,11 @@ pub fn Traffic.is_gap(self, spot: Spot) -> Bool {
 }
 
 // Returns the square that a taxi's arrow points to.
-pub fn Traffic.ahead(self, taxi: Taxi) -> Spot { @streets.next(taxi.spot, taxi.heading) }
+pub fn Traffic.ahead(self, taxi: Taxi) -> Spot {
+  claim if @streets.is_on_map(taxi.spot) { @streets.is_step(taxi.spot, taxi.heading, result) }
+
+  @streets.next(taxi.spot, taxi.heading)
+}
 
 // Returns the square that a move aims at, whether or not it's free.
 pub fn Traffic.target(self, move: Move) -> Spot {
@@ -80,12 +99,29 @@ pub fn Traffic.after(self, move: Move) -> Traffic? {
     @with_rider_moved(move) is some(snapshot) and follows_the_rules(snapshot, next)
   }
 
+  // The streets never change, and the rider goes just where the move says.
+  claim if result is some(next) {
+    next.streets == @streets and match move {
+      :wait => next.rider == @rider
+      :go(heading) => @streets.is_step(@rider, heading, next.rider)
+    }
+  }
+
+  // No taxi is lost, jumps or goes any way but that of its arrow.
+  claim if result is some(next) {
+    next.taxis.size == @taxis.size and every i, taxi in @taxis {
+      next.taxis[i] == taxi or @streets.is_step(taxi.spot, taxi.heading, next.taxis[i].spot)
+    }
+  }
+
   (try @with_rider_moved(move)).crept()
 }
 
 // Returns the snapshot that the taxis decide from.
 pub fn Traffic.with_rider_moved(self, move: Move) -> Traffic? {
-  claim if result is some(next) { next.rider == @target(move) and next.taxis == @taxis }
+  claim if result is some(next) {
+    next.rider == @target(move) and next.taxis == @taxis and next.streets == @streets
+  }
 
   if not @allows(move) { return none }
   Traffic { ..copy self, rider: @target(move) }
