@@ -27,3 +27,11 @@ test "the rounds that teach the game survive any first move" {
     }
   }
 }
+
+test "every level's deadlines leave its own number of spare moves" {
+  for level in levels {
+    round = level.round()
+    end = round.start.replayed(round.route) else panic("{level.name} is blocked")
+    expect end.orders.all(order => order.arrival == order.deadline - level.slack)
+  }
+}

@@ -31,7 +31,11 @@ pub fn Ride.new(take traffic: Traffic, deadline_of: fn(Dish) -> Int) -> Ride {
   }
 }
 
-pub fn Ride.order(self, dish: Dish) -> Order { @orders[Int(dish)] }
+pub fn Ride.order(self, dish: Dish) -> Order {
+  claim result.dish == dish and @orders.has(result)
+
+  @orders[Int(dish)]
+}
 
 // Returns the dish that the latest move delivered, if any.
 pub fn Ride.just_delivered(self) -> Dish? {
@@ -111,7 +115,23 @@ pub fn Ride.replayed(self, route: [Move]) -> Ride? {
 
 pub spec fn Ride.after_each(self, route: [Move]) -> Ride? {
   decreases route.size
+  claim if result is some(end) { end.clock == @clock + route.size }
+
+  // A delivery is never taken away, and none is dated earlier than the move that made it.
+  claim if result is some(end) {
+    every i, order in @orders {
+      if order.arrival is not none {
+        end.orders[i] == order
+      } else if end.orders[i].arrival is some(time) {
+        time > @clock
+      }
+    }
+  }
 
   first = route.first() else return self
   (try @after(first)).after_each(route[1..])
+}
+
+pub spec fn Ride.is_won_by(self, route: [Move]) -> Bool {
+  @after_each(route) is some(end) and end.status() == :delivered
 }

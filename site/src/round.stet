@@ -5,21 +5,42 @@ import ./traffic { Move, Traffic }
 
 pub type Round { pub readonly start: Ride, pub readonly route: List<Move> }
   // Each deadline is met by the route.
-  claim @start.after_each(@route) is some(end) and end.status() == :delivered
-  claim @start.clock == 0
+  claim @start.is_won_by(@route)
+  claim is_fresh(@start)
 
 // Sets each deadline `slack` moves after the route reaches that doorway. It's none if the route is
 // blocked, misses a doorway, or goes on after the last one.
 pub fn Round.of(traffic: Traffic, route: [Move], slack: Size) -> Round? {
-  trial = try Ride(traffic, _ => route.size).replayed(route)
+  claim if result is some(round) { round.start.traffic == traffic and round.route == route }
+
+  // Each deadline is the replayed route's arrival plus the spare moves.
+  claim if result is some(round) {
+    round.start.after_each(route) is some(end) and every i, order in round.start.orders {
+      end.orders[i].arrival is some(time) and order.deadline == time + slack
+    }
+  }
+
+  // No route that delivers all three is refused.
+  claim (result is not none) == with_time_for(traffic, route).is_won_by(route)
+
+  open = with_time_for(traffic, route)
+  trial = try open.replayed(route)
   start = Ride(traffic, dish => (trial.order(dish).arrival else route.size) + slack)
+  proof if open.is_won_by(route) { any_deadlines_that_are_met_will_do(open, start, route) }
   end = try start.replayed(route)
   if end.status() != :delivered { return none }
+  proof deadlines_change_no_arrival(open, start, route)
   Round { start, route: copy route }
 }
 
+fn with_time_for(traffic: Traffic, route: [Move]) -> Ride { Ride(traffic, _ => route.size) }
+
 // Par is the length of the replayed route.
-pub fn Round.par(self) -> Size { @route.size }
+pub fn Round.par(self) -> Size {
+  claim @start.after_each(@route) is some(end) and result == end.clock
+
+  @route.size
+}
 
 pub type Stars = Int where 1 <= it <= 3
 
@@ -27,5 +48,47 @@ pub type Stars = Int where 1 <= it <= 3
 pub const near_par = 2
 
 pub fn stars_for(moves: Int, par: Size) -> Stars {
+  claim (result == 3) == (moves <= par) and (result == 1) == (moves > par + 2)
+
   if moves <= par { 3 } else if moves <= par + near_par { 2 } else { 1 }
+}
+
+spec fn is_fresh(ride: Ride) -> Bool {
+  ride.clock == 0 and every order in ride.orders { order.arrival is none }
+}
+
+spec fn differ_only_in_deadlines(a: Ride, b: Ride) -> Bool {
+  a.traffic == b.traffic
+    and a.clock == b.clock
+    and every i in 0..3 { a.orders[i].arrival == b.orders[i].arrival }
+}
+
+proof fn deadlines_change_no_arrival(a: Ride, b: Ride, route: [Move]) {
+  require differ_only_in_deadlines(a, b)
+  decreases route.size
+  claim if a.after_each(route) is some(end_a) and b.after_each(route) is some(end_b) {
+    differ_only_in_deadlines(end_a, end_b)
+  }
+
+  if route.first() is some(move)
+      and a.after(move) is some(next_a)
+      and b.after(move) is some(next_b) {
+    deadlines_change_no_arrival(next_a, next_b, route[1..])
+  }
+}
+
+proof fn any_deadlines_that_are_met_will_do(a: Ride, b: Ride, route: [Move]) {
+  require differ_only_in_deadlines(a, b) and a.is_won_by(route)
+  require a.after_each(route) is some(end) and every i in 0..3 {
+    end.orders[i].arrival is some(time) and time <= b.orders[i].deadline
+  }
+
+  decreases route.size
+  claim b.is_won_by(route)
+
+  if route.first() is some(move)
+      and a.after(move) is some(next_a)
+      and b.after(move) is some(next_b) {
+    any_deadlines_that_are_met_will_do(next_a, next_b, route[1..])
+  }
 }
