@@ -1,5 +1,5 @@
 // A delivery in progress: the traffic, the clock and the three orders.
-import ./streets { Dish }
+import ./streets { Dish, Heading }
 import ./traffic { Move, Traffic }
 
 // Times are counted in moves. An order may arrive on its deadline, but no later.
@@ -39,6 +39,12 @@ pub fn Ride.order(self, dish: Dish) -> Order {
 
 // Returns the dish that the latest move delivered, if any.
 pub fn Ride.just_delivered(self) -> Dish? {
+  claim if result is some(dish) {
+    @order(dish).arrival == @clock
+  } else {
+    every order in @orders { order.arrival != @clock }
+  }
+
   @orders.first_where(order => order.arrival == @clock)?.dish
 }
 
@@ -90,13 +96,40 @@ pub fn Ride.after(self, move: Move) -> Ride? {
 
 // It's true if the rider is boxed in, and no gap will come before the food is cold.
 pub fn Ride.is_trapped(self) -> Bool {
+  claim result == @can_only_wait_until_cold()
+
   var ride = self
   while ride.status() == :riding {
+    invariant ride.can_only_wait_until_cold() == @can_only_wait_until_cold()
+
     if not ride.traffic.is_rider_boxed_in() { return false }
     ride = ride.after(:wait) else panic("the rider can always wait")
   }
 
   ride.status() == :cold
+}
+
+pub spec fn Ride.can_only_wait_until_cold(self) -> Bool {
+  decreases @moves_left()
+
+  next = @after(:wait) else return @status() == :cold
+  (every heading: Heading { @after(:go(heading)) is none }) and next.can_only_wait_until_cold()
+}
+
+spec fn Ride.moves_left(self) -> Int {
+  max(0, max(@orders[0].deadline, max(@orders[1].deadline, @orders[2].deadline)) - @clock)
+}
+
+// A rider who's told that no gap will come has no way to win, or even to leave the square.
+pub proof fn a_trapped_rider_has_no_way_out(ride: Ride, route: [Move]) {
+  require ride.can_only_wait_until_cold()
+  decreases route.size
+  claim not ride.is_won_by(route)
+  claim if ride.after_each(route) is some(end) { end.traffic.rider == ride.traffic.rider }
+
+  if route.first() is some(move) and ride.after(move) is some(next) {
+    a_trapped_rider_has_no_way_out(next, route[1..])
+  }
 }
 
 // Plays a whole route, by the same function that the player's moves go through.

@@ -90,7 +90,11 @@ pub fn Traffic.allows(self, move: Move) -> Bool {
   @streets.ground(target) is not :building and not @has_taxi(target)
 }
 
-pub fn Traffic.is_rider_boxed_in(self) -> Bool { Heading.all.all(way => not @allows(:go(way))) }
+pub fn Traffic.is_rider_boxed_in(self) -> Bool {
+  claim result == every heading: Heading { not @allows(:go(heading)) }
+
+  Heading.all.all(way => not @allows(:go(way)))
+}
 
 // Plays one turn: the rider moves, and then the taxis creep. It's none if the move is blocked.
 pub fn Traffic.after(self, move: Move) -> Traffic? {
@@ -139,6 +143,13 @@ pub fn Traffic.will_roll(self, taxi: Taxi) -> Bool {
   @is_gap(@ahead(taxi)) and not @taxis.any(rival => @gives_way(taxi, rival))
 }
 
+// A taxi's lights are on just if it rolls when the rider waits.
+pub proof fn will_roll_foretells_a_wait(traffic: Traffic) {
+  claim if traffic.after(:wait) is some(next) {
+    every i, taxi in traffic.taxis { traffic.will_roll(taxi) == (next.taxis[i].spot != taxi.spot) }
+  }
+}
+
 fn Traffic.gives_way(self, taxi: Taxi, rival: Taxi) -> Bool {
   square = @ahead(taxi)
   @ahead(rival) == square and @rank(rival, square) < @rank(taxi, square)
@@ -161,16 +172,59 @@ fn Traffic.rolled(self, taxi: Taxi) -> Taxi {
 
 // Returns the unbroken lines of taxis that are waiting for the rider to get out of the way.
 pub fn Traffic.held_up(self) -> List<Taxi> {
+  claim @are_lined_up(result)
+
+  // No line is cut short.
+  claim every taxi in @taxis {
+    if @is_taken(@ahead(taxi), result) { result.has(taxi) }
+  }
+
+  // None of them can move until the rider does.
+  claim every taxi in result { not @will_roll(taxi) }
+
   var held = List<Taxi>(), blockers = List<Spot>()
   blockers.push(@rider)
   while blockers.pop() is some(blocker) {
-    for taxi in @taxis.filter(taxi => @ahead(taxi) == blocker) {
+    invariant @are_lined_up(held) and @are_taken_once_each(blockers, held)
+    invariant every taxi in @taxis {
+      held.has(taxi) == (@is_taken(@ahead(taxi), held) and not blockers.has(@ahead(taxi)))
+    }
+
+    for at, taxi in @taxis {
+      invariant @are_lined_up(held) and @are_taken_once_each(blockers, held)
+      invariant @is_taken(blocker, held) and not blockers.has(blocker)
+      invariant every i, other in @taxis {
+        square = @ahead(other)
+        held.has(other)
+          == if square == blocker {
+            i < at
+          } else {
+            @is_taken(square, held) and not blockers.has(square)
+          }
+      }
+
+      if @ahead(taxi) != blocker { continue }
       held.push(taxi)
       blockers.push(taxi.spot)
     }
   }
 
   held
+}
+
+// Each is a real taxi, is there once, and points at the rider or at one that's nearer the front.
+spec fn Traffic.are_lined_up(self, line: [Taxi]) -> Bool {
+  every i, taxi in line {
+    @taxis.has(taxi) and not line[..i].has(taxi) and @is_taken(@ahead(taxi), line[..i])
+  }
+}
+
+spec fn Traffic.is_taken(self, square: Spot, line: [Taxi]) -> Bool {
+  square == @rider or any taxi in line { taxi.spot == square }
+}
+
+spec fn Traffic.are_taken_once_each(self, squares: [Spot], line: [Taxi]) -> Bool {
+  every i, square in squares { @is_taken(square, line) and not squares[..i].has(square) }
 }
 
 // The brief's rules for the taxis, worded without the code that carries them out.
