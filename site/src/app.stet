@@ -11,8 +11,21 @@ import ./picture/board { Board }
 import ./picture/legend { Legend }
 import ./sound { Speaker }
 import ./speaker { WebSpeaker }
+import ./trip
+import ./scores
 
 with Speaker = WebSpeaker {}
+
+// A score is saved only by `record`, which takes only a delivered trip, and only on a move.
+claim never uses Storage.set except [scores.record, sound.toggle]
+claim never uses scores.record except [game.play]
+
+// Only a key, a button or a tap on the map makes a move, so "Show route" and hints never do.
+claim never uses trip.Trip.play except [game.play]
+claim never uses game.play except [commands.press, controls.PadButton, StreetMap]
+
+// Only Undo and Rewind take a move back.
+claim never uses trip.Trip.take_back except [game.take_back, game.rewind]
 
 view Page() {
   <div class="page dark" on.keydown={if not dispatch.is_planning { commands.press(event) }}>
@@ -22,7 +35,7 @@ view Page() {
       <div class="tickets"><Orders ride={game.ride}/></div>
       <div class="stage">
         <div class="map">
-          <Board scene={game.scene} hinted={game.hinted} on.move={game.play(value)}/>
+          <StreetMap/>
           <Outcome/>
         </div>
         <Commentary/>
@@ -31,4 +44,8 @@ view Page() {
       <div class="key"><Legend/></div>
     </main>
   </div>
+}
+
+view StreetMap() {
+  <Board scene={game.scene} hinted={game.hinted} on.move={game.play(value)}/>
 }

@@ -1,5 +1,4 @@
 // The round that's being played, and everything that the player can do to it.
-import extra/undo
 import ./job { Job, level_job }
 import ./ride { Ride }
 import ./scene { Scene }
@@ -7,6 +6,7 @@ import ./scores
 import ./solver { Answer, Search }
 import ./sound
 import ./traffic { Move }
+import ./trip { Trip }
 
 // What the line under the map has to say about the last thing that was tried.
 pub type Notice =
@@ -20,24 +20,23 @@ pub type Notice =
 const search_slice = 200
 const route_pace = 600ms
 
-pub var job = level_job(1)
 pub var notice: Notice? = none
 
 // The player's own ride is kept while the round's route is being shown in its place.
-var own = Scene.still(@job.round.start)
+var trip = Trip(level_job(1))
 var demonstration: Scene? = none
-var history = undo.History<Ride>.new()
 
-pub live scene = @demonstration else @own
+pub live job = @trip.job
+pub live scene = @demonstration else @trip.scene
 pub live is_watching = @demonstration is not none
 pub live ride = @scene.ride
-pub live can_undo = @history.can_undo()
+pub live can_undo = @trip.can_undo()
 pub live hinted: Move? = if @notice is some(:hint(move, _)) { move } else { none }
 pub live is_thinking = ask_for_hint.running or rewind.running
 
 pub fn open(take next: Job) {
-  @job = next
-  start_over()
+  interrupt()
+  @trip = Trip(next)
 }
 
 // While the route is being shown, a move only stops it, since it wasn't meant for the player's
@@ -46,17 +45,15 @@ pub fn play(move: Move) {
   if @is_watching { return interrupt() }
   if @ride.status() != :riding { return }
   interrupt()
-  next = @ride.after(move) else {
+  if not @trip.play(move) {
     is_taxi = @ride.traffic.has_taxi(@ride.traffic.target(move))
     @notice = if is_taxi { :blocked_by_taxi } else { :blocked_by_wall }
     if is_taxi { sound.play(:horn) }
     return
   }
 
-  @history.record(@ride)
-  @own = @own.then(next)
-  if next.status() == :delivered { scores.record(@job.name, next.clock) }
-  sound.play(cue_for(move, next))
+  if @trip.ride().status() == :delivered { scores.record(@trip) }
+  sound.play(cue_for(move, @ride))
 }
 
 fn cue_for(move: Move, after: Ride) -> sound.Cue {
@@ -71,14 +68,10 @@ fn cue_for(move: Move, after: Ride) -> sound.Cue {
 pub fn take_back() {
   if @is_watching { return interrupt() }
   interrupt()
-  step_back()
+  @trip.take_back()
 }
 
-pub fn start_over() {
-  interrupt()
-  @history.clear()
-  @own = Scene.still(@job.round.start)
-}
+pub fn start_over() { open(@job) }
 
 // Finds the next move of the fastest route that's left, or says that there's none.
 pub action ask_for_hint() {
@@ -100,7 +93,7 @@ pub action rewind() {
   @notice = none
   clock = @ride.clock
   while @can_undo and await think() == :no_route {
-    step_back()
+    @trip.take_back()
     await sleep(150ms)
   }
 
@@ -135,11 +128,6 @@ fn think() -> Answer {
     if search.advance(search_slice) is some(answer) { return answer }
     await sleep(1ms)
   }
-}
-
-fn step_back() {
-  var earlier = copy @ride
-  if @history.undo(edit earlier) { @own = @own.then(earlier) }
 }
 
 // Advice is about one position, so it's dropped as soon as the player does something else.

@@ -168,3 +168,14 @@ pub spec fn Ride.after_each(self, route: [Move]) -> Ride? {
 pub spec fn Ride.is_won_by(self, route: [Move]) -> Bool {
   @after_each(route) is some(end) and end.status() == :delivered
 }
+
+pub proof fn one_more_move(start: Ride, route: [Move], move: Move) {
+  decreases route.size
+  claim if start.after_each(route) is some(ride) {
+    start.after_each(route + [move]) == ride.after(move)
+  }
+
+  if route.first() is some(first) and start.after(first) is some(next) {
+    one_more_move(next, route[1..], move)
+  }
+}

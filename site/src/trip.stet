@@ -1,0 +1,66 @@
+// The player's own go at a job: the moves that stand, and the position that each was made from.
+import ./job { Job }
+import ./ride { Ride, one_more_move }
+import ./scene { Scene }
+import ./traffic { Move }
+
+pub type Trip {
+  pub readonly job: Job,
+  pub readonly scene: Scene,
+  pub readonly moves: ProofOnly<List<Move>>,
+  pub readonly earlier: List<Ride>,
+}
+  // The position is what the moves make of the round's start, and so is each earlier one.
+  claim @job.round.start.after_each(@moves) == some(@scene.ride)
+  claim @earlier.size == @moves.size
+    and every i, ride in @earlier { @job.round.start.after_each(@moves[..i]) == some(ride) }
+
+pub fn Trip.new(take job: Job) -> Trip {
+  claim result.job == job and result.moves.is_empty()
+
+  scene = Scene.still(job.round.start)
+  Trip { job, scene, moves: proof_only([]), earlier: [] }
+}
+
+pub fn Trip.ride(self) -> read Ride { @scene.ride }
+
+// Returns false if the move is blocked, or the ride is over.
+pub fn Trip.play(edit self, move: Move) -> Bool {
+  claim result == ((old @scene.ride).after(move) is not none)
+  claim if result {
+    @job == old @job and @moves == old @moves + [move]
+  } else {
+    identical(self, old self)
+  }
+
+  next = @scene.ride.after(move) else return false
+  proof one_more_move(@job.round.start, @moves, move)
+  @earlier.push(@scene.ride)
+  @moves = proof_only(@moves + [move])
+  @scene = @scene.then(next)
+  true
+}
+
+pub fn Trip.can_undo(self) -> Bool {
+  claim result == not @moves.is_empty()
+
+  not @earlier.is_empty()
+}
+
+// Goes back to the position that the latest move was made from, if there was one.
+pub fn Trip.take_back(edit self) {
+  claim @job == old @job and @moves == (old @moves)[..max(0, old @moves.size - 1)]
+
+  ride = @earlier.pop() else return
+  @moves = proof_only(@moves[..@moves.size - 1])
+  @scene = @scene.then(ride)
+}
+
+// A move and then Undo give back the very position that the move was made from.
+pub fn undo_cancels_a_move(trip: Trip, move: Move) -> Bool {
+  claim result
+
+  var later = trip
+  if later.play(move) { later.take_back() }
+  later.scene.ride == trip.scene.ride and later.earlier == trip.earlier
+}
