@@ -1,5 +1,5 @@
 // Finds the shortest route that finishes a ride in time, by a breadth-first search.
-import ./ride { Order, Ride }
+import ./ride { Order, Ride, one_more_move }
 import ./streets { Dish, Heading, Spot, Streets }
 import ./traffic { Move, all_moves }
 
@@ -12,22 +12,35 @@ data Attempt { ride: Ride, route: List<Move> }
 data Door { square: Int, distances: List<Int> }
 
 // A search is done a piece at a time, so that the page can go on drawing meanwhile.
-pub type Search { queue: Deque<Attempt>, seen: Set<List<u8>>, doors: List<Door> }
+pub type Search {
+  pub readonly start: ProofOnly<Ride>,
+  queue: Deque<Attempt>,
+  seen: Set<List<u8>>,
+  doors: List<Door>,
+}
+  claim every attempt in @queue { @start.after_each(attempt.route) == some(attempt.ride) }
 
 pub fn Search.new(take ride: Ride) -> Search {
+  claim result.start == ride
+
+  spec start = ride
   doors = Dish.all.map(dish => door_of(ride.traffic.streets, dish))
   var queue = Deque<Attempt>()
   queue.push_back(Attempt { ride, route: [] })
-  Search { queue, seen: Set(), doors }
+  Search { start: proof_only(start), queue, seen: Set(), doors }
 }
 
 // Tries up to `effort` more positions, and returns none if there's no answer yet.
 pub fn Search.advance(edit self, effort: Size) -> Answer? {
+  claim @start == old @start
+  claim if result is some(:route(route)) { @start.is_won_by(route) }
+
   for _ in 0..effort {
     attempt = @queue.pop_front() else return :no_route
     if attempt.ride.status() == :delivered { return :route(attempt.route) }
     for move in all_moves {
       ride = attempt.ride.after(move) else continue
+      proof one_more_move(@start, attempt.route, move)
 
       // Positions come up in order of time, and reaching one later is never better.
       if @is_within_reach(ride) and @seen.add(fingerprint(ride)) {
@@ -41,6 +54,8 @@ pub fn Search.advance(edit self, effort: Size) -> Answer? {
 
 // Searches all at once, and returns none if `effort` positions weren't enough to tell.
 pub fn solve(take ride: Ride, effort: Size) -> Answer? {
+  claim if result is some(:route(route)) { ride.is_won_by(route) }
+
   var search = Search(ride)
   search.advance(effort)
 }

@@ -1,4 +1,6 @@
 import ./helpers { moves, street, three_doors }
+import ./levels { levels }
+import ./notation { write_traffic }
 
 test "the search finds the shortest route" {
   expect solve(Ride(three_doors(), _ => 20), 1000) == some(:route(moves("^v>>^v>>^")))
@@ -35,6 +37,38 @@ test "the search agrees with trying every route" (opening: [Move; 3], deadlines:
     :route(route) => {
       expect fewest_moves(ride) == route.size
       expect ride.replayed(route)?.status() == :delivered
+    }
+  }
+}
+
+// Tries every position that each number of moves can reach, with no pruning.
+fn fewest_moves_by_layers(start: Ride) -> Int? {
+  var layer: List<Ride> = [start], moves = 0
+  while not layer.is_empty() {
+    if layer.any(ride => ride.status() == :delivered) { return moves }
+    var seen = Set<(Text, List<Order>)>()
+    layer = layer.flat_map(ride => all_moves.filter_map(move => ride.after(move)))
+    layer.retain(ride => seen.add((write_traffic(ride.traffic), copy ride.orders)))
+    moves += 1
+  }
+
+  none
+}
+
+type MovesToGo = Int where 1 <= it <= 10
+
+test "the search agrees with a plain one late in every level" (
+  to_go: MovesToGo,
+  detour: [Move; 4],
+) {
+  set_time_limit(120s)
+  for level in levels {
+    round = level.round()
+    var ride = round.start.replayed(round.route[..round.par() - to_go]) else panic("blocked")
+    for move in detour { ride = ride.after(move) else ride }
+    match solve(ride, 100_000) else panic("it gave up") {
+      :no_route => expect fewest_moves_by_layers(ride) is none
+      :route(route) => expect fewest_moves_by_layers(ride) == route.size
     }
   }
 }
