@@ -1,17 +1,7 @@
-import test_tabs { BrowserTab, becomes_true, css, open_tab, role, wait }
-import ./player { SilentSpeaker, commentary, dues, ride, score }
+import test_tabs { css, open_tab, role, wait }
+import ./player { SilentSpeaker, commentary, dues, finish_thinking, hint, ride, score }
 
 with test_tabs, sound.Speaker = SilentSpeaker {}
-
-fn finish_thinking(tab: BrowserTab) {
-  expect becomes_true(60s, () => commentary(tab) != "Reading the traffic…")
-}
-
-fn hint(tab: BrowserTab) -> Text {
-  tab.press("h")
-  finish_thinking(tab)
-  commentary(tab)
-}
 
 test "following the hints finishes when they said it would" {
   tab = open_tab("/")

@@ -1,5 +1,5 @@
 // What the page tests share: steps that a player takes, and ways to read the screen.
-import test_tabs { BrowserTab, css }
+import test_tabs { BrowserTab, becomes_true, css }
 import ./sound { Cue, Speaker }
 
 // Presses the key for each move, in the notation of notation.stet.
@@ -21,6 +21,16 @@ pub fn dues(tab: BrowserTab) -> List<Text> { tab.texts(css(".due")) }
 pub fn score(tab: BrowserTab) -> List<Text> { tab.texts(css(".score dd")) }
 
 pub fn commentary(tab: BrowserTab) -> Text { tab.texts(css(".commentary")).join("") }
+
+pub fn finish_thinking(tab: BrowserTab) {
+  expect becomes_true(60s, () => commentary(tab) != "Reading the traffic…")
+}
+
+pub fn hint(tab: BrowserTab) -> Text {
+  tab.press("h")
+  finish_thinking(tab)
+  commentary(tab)
+}
 
 pub fn rider_at(tab: BrowserTab, x: Int, y: Int) -> Bool {
   tab.attribute(css(".rider"), "transform") == "translate({x * 100} {y * 100})"
