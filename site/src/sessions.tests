@@ -1,0 +1,144 @@
+// Plays generated sessions on the page, and on a model that keeps a plain list of positions.
+import test_tabs { BrowserTab, css, open_tab, wait }
+import ./controls { Means, make, names }
+import ./helpers { moves }
+import ./levels { levels }
+import ./model { Position }
+import ./player { SilentSpeaker, commentary, finish_thinking, hint, score }
+import ./screen { expect_shown, remark, start_of }
+import ./solver
+import ./sound
+import ./traffic { Move }
+
+with test_tabs, sound.Speaker = SilentSpeaker {}
+
+type Count = Int where 1 <= it <= 12
+
+// Moves at random seldom deliver anything, so some steps follow the fastest route instead.
+type Step =
+  | ride(Move, Means)
+  | dawdle(Count)
+  | head_for_the_doors(Count)
+  | finish
+  | undo
+  | restart
+  | ask_for_hint
+  | rewind
+  | watch_route(seconds: Count)
+  | reload
+
+// `moves` are those that haven't been taken back.
+type Session { tab: BrowserTab, number: Int, moves: List<Move> = [], best: Int? = none }
+
+fn Session.position(self) -> Position {
+  var position = start_of(levels[@number - 1])
+  for move in @moves { position = position.after(move) else panic("blocked") }
+  position
+}
+
+// The search is compared with plain ones in solver.tests.
+fn Session.fastest_finish(self) -> List<Move>? {
+  ride = levels[@number - 1].round().start.replayed(@moves) else panic("blocked")
+  if solver.solve(ride, 1_000_000) is some(:route(route)) { route } else { none }
+}
+
+fn Session.ride(edit self, route: [Move], means: Means = :arrow_key) {
+  for move in route {
+    position = @position()
+    make(@tab, move, if position.is_over() { :arrow_key } else { means }, position)
+    next = position.after(move) else continue
+    @moves.push(move)
+    if next.is_won() { @best = min(next.clock, @best else next.clock) }
+  }
+}
+
+fn Session.ask_for_hint(self) {
+  position = @position()
+  if position.is_over() { return }
+  expect hint(@tab) == match @fastest_finish() {
+    some(route) => "{names(route[0]).words}. You can finish on move {position.clock + route.size}."
+    none => "No route from here is fast enough.Rewind"
+  }
+}
+
+// Rewind is offered by the card when the food is cold, and by a hint when it's too late.
+fn Session.rewind(edit self) {
+  if @fastest_finish() is not none { return }
+  @ask_for_hint()
+  @tab.click("Rewind")
+  finish_thinking(@tab)
+  clock = @moves.size
+  while @fastest_finish() is none { _ = @moves.pop() }
+  expect commentary(@tab).starts_with("Took back {clock - @moves.size} move")
+}
+
+fn Session.take(edit self, step: Step) {
+  match step {
+    :ride(move, means) => @ride([move], means: means)
+    :dawdle(count) => @ride(List.filled(count, Move.wait))
+    :head_for_the_doors(count) => if @fastest_finish() is some(route) {
+      @ride(route[..min(count, route.size)])
+    }
+    :finish => @ride(@fastest_finish() else [])
+    :undo => {
+      @tab.press(if @moves.size % 2 == 0 { "z" } else { "control+z" })
+      _ = @moves.pop()
+      expect commentary(@tab) == remark(@position())
+    }
+    :restart => {
+      @tab.press("r")
+      @moves.clear()
+    }
+    :ask_for_hint => @ask_for_hint()
+    :rewind => @rewind()
+    :watch_route(seconds) => {
+      @tab.click("Show route")
+      wait(1s * seconds)
+      if @tab.is_visible("Stop") { @tab.click("Stop") }
+    }
+    :reload => {
+      @tab.reload()
+      @moves.clear()
+    }
+  }
+}
+
+fn play_session(number: Int, steps: [Step]) {
+  var session = Session { tab: open_tab("/?round={number}"), number }
+  for step in steps {
+    session.take(step)
+    expect_shown(session.tab, session.position())
+    expect session.tab.is_disabled("Undo") == session.moves.is_empty()
+    expect score(session.tab).get(2)?.to_int() == session.best
+  }
+}
+
+// The later levels' searches would take too long.
+type EarlyLevel = Int where 1 <= it <= 6
+type Steps = List<Step> where it.size <= 12
+
+test "a session agrees with a plain list of moves" (number: EarlyLevel, steps: Steps) {
+  set_time_limit(120s)
+  play_session(number, steps)
+}
+
+test "a session with every kind of step agrees with a plain list of moves" {
+  set_time_limit(120s)
+  play_session(each(1, 4, 7), [
+    :watch_route(12),
+    :head_for_the_doors(5),
+    :dawdle(12),
+    :dawdle(12),
+    :watch_route(12),
+    :rewind,
+    :ask_for_hint,
+    :finish,
+    :undo,
+    :undo,
+    :ride(:go(:north), :tap),
+    :restart,
+    :undo,
+    :finish,
+    :reload,
+  ])
+}
