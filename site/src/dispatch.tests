@@ -150,3 +150,24 @@ test "Back returns to the round that was opened with none in its address, and Fo
   tab.forward()
   expect heading(tab)[1] == "Oncoming"
 }
+
+test "any whole number in the address is a jam, which a reload keeps" {
+  set_time_limit(120s)
+  number = each("0", "-1", "9007199254740993", "9223372036854775807", "-9223372036854775808")
+  tab = open_tab("/?jam={number}")
+  finish_planning(tab)
+  expect heading(tab) == ["Random jam", "Jam {number}"]
+  before = tab.screen()
+  tab.reload()
+  finish_planning(tab)
+  expect tab.screen() == before
+}
+
+test "scores that can't be read don't stop the game, or the next score from being kept" {
+  tab = open_tab("/?round=1")
+  tab.store(:local, "ride-the-gap.scores", each("", "[", `{"fewest_moves":{"First Shift":"x"}}`))
+  tab.reload()
+  ride(tab, first_route)
+  tab.reload()
+  expect score(tab) == ["0", "12", "12"]
+}

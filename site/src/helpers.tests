@@ -32,7 +32,12 @@ pub fn expect_sound_map(streets: Streets) {
       :lane(arrow) => {
         expect arriving.size == 1 and streets.ground(streets.next(spot, arrow)).is_road()
       }
-      :crossing(priority) => expect arriving.size == 2 and arriving.has(priority)
+      :crossing(priority) => {
+        expect arriving.size == 2 and arriving.has(priority)
+
+        // Taxis go straight over, so there has to be road beyond.
+        expect arriving.all(heading => streets.ground(streets.next(spot, heading)).is_road())
+      }
       :doorway(_) => {
         expect Heading.all.count(way => streets.ground(streets.next(spot, way)) is not :building)
           == 1
@@ -43,5 +48,15 @@ pub fn expect_sound_map(streets: Streets) {
 
   for dish in Dish.all {
     expect streets.spots().count(spot => streets.ground(spot) == :doorway(dish)) == 1
+  }
+}
+
+// Each taxi's arrow is that of a lane which it's in.
+pub fn expect_taxis_in_lane(traffic: Traffic) {
+  for taxi in traffic.taxis {
+    match traffic.streets.ground(taxi.spot) {
+      :lane(arrow) => expect taxi.heading == arrow
+      else => expect feeders(traffic.streets, taxi.spot).has(taxi.heading)
+    }
   }
 }

@@ -1,9 +1,13 @@
-import ./helpers { expect_sound_map }
+import ./helpers { expect_sound_map, expect_taxis_in_lane }
 import ./solver
 import ./traffic { all_moves }
 
 test "every level has a sound map" {
-  for level in levels { expect_sound_map(level.round().start.traffic.streets) }
+  for level in levels {
+    traffic = level.round().start.traffic
+    expect_sound_map(traffic.streets)
+    expect_taxis_in_lane(traffic)
+  }
 }
 
 test "no route beats par" {
