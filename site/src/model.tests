@@ -46,6 +46,10 @@ pub fn Street.holding(self, occupants: [u8]) -> List<Cell> {
   @cells().filter(cell => occupants.has(@at(cell).occupant))
 }
 
+pub fn Street.made_of(self, grounds: [u8]) -> List<Cell> {
+  @cells().filter(cell => grounds.has(@at(cell).ground))
+}
+
 pub fn Street.rider(self) -> Cell { @holding("@")[0] }
 
 pub fn Street.gaps(self) -> List<Cell> {

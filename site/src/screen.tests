@@ -33,13 +33,18 @@ table side(move: Move) -> Str {
   :go(:west)  => "west"
 }
 
+// Everything is drawn facing east, and then turned. These are in the order of `arrows`.
+const turns: List<Text> = [270, 0, 90, 180].map(degrees => "[transform='rotate({degrees})']")
+
+const dishes: List<Text> = ["Noodles", "Pizza", "Dumplings"]
+
 // Checks the map, the buttons for riding, the tickets and the count of moves.
 pub fn expect_shown(tab: BrowserTab, position: Position) {
   street = position.street
   expect_pieces(tab, ".rider", [street.rider()])
   expect_pieces(tab, ".gap", street.gaps())
-  for way, degrees in [270, 0, 90, 180] {
-    expect_pieces(tab, ".taxi:has([transform='rotate({degrees})'])", street.holding([arrows[way]]))
+  for way, turn in turns {
+    expect_pieces(tab, ".taxi:has({turn})", street.holding([arrows[way]]))
   }
 
   expect_pieces(tab, ".taxi:has(.rolling)", street.rolling())
@@ -56,8 +61,22 @@ pub fn expect_shown(tab: BrowserTab, position: Position) {
     expect (tab.count(css(".pad .open.{side(move)}")) == 1) == open.has(move)
   }
 
+  for door, dish in dishes {
+    moves_left = position.deadlines[door] - position.clock
+    expect tab.texts(css(".doorway.{dish.lower_ascii()} text"))
+      == if position.arrivals[door] is none { ["{moves_left}"] } else { [] }
+  }
+
+  expect tab.texts(css(".outcome h2")) == headline(position)
   expect dues(tab) == [0, 1, 2].map(door => due(position, door))
   expect score(tab)[0] == "{position.clock}"
+}
+
+fn headline(position: Position) -> List<Text> {
+  if position.is_won() { return ["All three, still hot!"] }
+  cold =
+    [0, 1, 2].filter(door => due(position, door) == "Cold").map(door => dishes[door].lower_ascii())
+  if cold.is_empty() { [] } else { ["The {cold.join(" and the ")} went cold"] }
 }
 
 fn due(position: Position, door: Int) -> Text {
@@ -73,9 +92,7 @@ fn due(position: Position, door: Int) -> Text {
 pub fn remark(position: Position) -> Text {
   if position.is_lost() { return "Out of time." }
   if position.is_gridlocked() { return "Gridlock! No gap will come in time.Rewind" }
-  if position.arrivals.find(position.clock) is some(door) {
-    return "{["Noodles", "Pizza", "Dumplings"][door]} delivered!"
-  }
+  if position.arrivals.find(position.clock) is some(door) { return "{dishes[door]} delivered!" }
 
   holding = match position.street.held_up().size {
     0 => ""
@@ -120,5 +137,32 @@ test "the page agrees with the model while the rider stops and lets the food go 
   if number == 7 {
     expect remarks.any(it => it.starts_with("Gridlock!"))
     expect remarks.any(it => it.ends_with("so wait for a gap."))
+  }
+}
+
+test "every level's lanes, priorities and doorways are drawn where its map has them" {
+  number = each(1..=12)
+  tab = open_tab("/?round={number}")
+  street = start_of(levels[number - 1]).street
+  for way, turn in turns {
+    expect_pieces(tab, ".lane:has(.lane-arrow{turn})", street.made_of([arrows[way]]))
+    expect_pieces(tab, ".crossing:has(.priority{turn})", street.made_of(["NESW"[way]]))
+  }
+
+  for door, dish in dishes {
+    expect_pieces(tab, ".doorway.{dish.lower_ascii()}", street.made_of(["123"[door]]))
+  }
+}
+
+test "an open square's arrow points the way that it rides, and the scooter then faces that way" {
+  tab = open_tab("/?round=2")
+  route = levels[1].route
+  for i, move in moves(route) {
+    if move is :go(heading) {
+      expect tab.count(css(".target.{side(move)} path{turns[Int(heading)]}")) == 1
+    }
+
+    ride(tab, route[i..i + 1])
+    if move is :go(heading) { expect tab.count(css(".rider {turns[Int(heading)]}")) == 1 }
   }
 }

@@ -27,3 +27,8 @@ test "the real speaker plays without stopping the ride" {
   ride(tab, "^..>")
   expect score(tab)[0] == "3"
 }
+
+test "the move on which the food goes cold sounds like a loss" with Speaker = SilentSpeaker {} {
+  ride(open_tab("/"), ".".repeat(16))
+  expect Speaker.play.calls.map(call => call.args.cue)[13..] == [:wait, :cold]
+}
