@@ -166,3 +166,7 @@ test "an open square's arrow points the way that it rides, and the scooter then 
     if move is :go(heading) { expect tab.count(css(".rider {turns[Int(heading)]}")) == 1 }
   }
 }
+
+test "the card names only the order that's cold, though another is two moves from it" {
+  expect ride_and_compare(6, levels[5].route[..20] + ".".repeat(8)).last() == "Out of time."
+}

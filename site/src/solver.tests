@@ -72,3 +72,9 @@ test "the search agrees with a plain one late in every level" (
     }
   }
 }
+
+test "positions that differ only in a taxi's arrow on a crossing aren't taken for the same" {
+  going_east = Ride(street(".@ v.\n>. E>"), _ => 9)
+  going_south = Ride(street(".@ v.\n>. Ev"), _ => 9)
+  expect fingerprint(going_east) != fingerprint(going_south)
+}
