@@ -9,10 +9,10 @@ import ./panels/outcome { Outcome }
 import ./panels/top_bar { TopBar }
 import ./picture/board { Board }
 import ./picture/legend { Legend }
+import ./scores
 import ./sound { Speaker }
 import ./speaker { WebSpeaker }
 import ./trip
-import ./scores
 
 with Speaker = WebSpeaker {}
 

@@ -33,6 +33,7 @@ pub fn Round.of(traffic: Traffic, route: [Move], slack: Size) -> Round? {
   Round { start, route: copy route }
 }
 
+// No order goes cold before the route has ended.
 fn with_time_for(traffic: Traffic, route: [Move]) -> Ride { Ride(traffic, _ => route.size) }
 
 // Par is the length of the replayed route.
@@ -63,6 +64,7 @@ spec fn differ_only_in_deadlines(a: Ride, b: Ride) -> Bool {
     and every i in 0..3 { a.orders[i].arrival == b.orders[i].arrival }
 }
 
+// The trial and the real replay deliver on the same moves.
 proof fn deadlines_change_no_arrival(a: Ride, b: Ride, route: [Move]) {
   require differ_only_in_deadlines(a, b)
   decreases route.size

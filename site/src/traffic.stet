@@ -185,7 +185,10 @@ pub fn Traffic.held_up(self) -> List<Taxi> {
   var held = List<Taxi>(), blockers = List<Spot>()
   blockers.push(@rider)
   while blockers.pop() is some(blocker) {
+    // The blockers are the squares whose lines haven't been followed yet.
     invariant @are_lined_up(held) and @are_taken_once_each(blockers, held)
+
+    // So a taxi has been counted just if it points at a square whose line has been.
     invariant every taxi in @taxis {
       held.has(taxi) == (@is_taken(@ahead(taxi), held) and not blockers.has(@ahead(taxi)))
     }

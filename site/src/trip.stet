@@ -8,7 +8,7 @@ pub type Trip {
   pub readonly job: Job,
   pub readonly scene: Scene,
   pub readonly moves: ProofOnly<List<Move>>,
-  pub readonly earlier: List<Ride>,
+  earlier: List<Ride>,
 }
   // The position is what the moves make of the round's start, and so is each earlier one.
   claim @job.round.start.after_each(@moves) == some(@scene.ride)
