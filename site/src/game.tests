@@ -108,3 +108,9 @@ test "a rider whom no gap will reach is told so, and not to wait" {
   finish_thinking(tab)
   expect hint(tab).contains("You can finish")
 }
+
+test "a rider in gridlock who tries to ride out is still told so, and offered Rewind" {
+  tab = open_tab("/?round=7")
+  ride(tab, ".".repeat(7) + "<")
+  expect commentary(tab).starts_with("Gridlock!") and tab.is_visible("Rewind")
+}
