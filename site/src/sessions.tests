@@ -9,6 +9,7 @@ import ./screen { expect_shown, remark, start_of }
 import ./solver
 import ./sound
 import ./traffic { Move }
+import ./streets { Heading }
 
 with test_tabs, sound.Speaker = SilentSpeaker {}
 
@@ -42,11 +43,22 @@ fn Session.fastest_finish(self) -> List<Move>? {
   if solver.solve(ride, 1_000_000) is some(:route(route)) { route } else { none }
 }
 
+// Returns all that's said round a Rewind button, if there is one.
+fn rewind_offer(tab: BrowserTab) -> List<Text> {
+  tab.texts(css(".commentary, .outcome", showing: "Rewind"))
+}
+
 fn Session.ride(edit self, route: [Move], means: Means = :arrow_key) {
   for move in route {
     position = @position()
+    offer = rewind_offer(@tab)
     make(@tab, move, if position.is_over() { :arrow_key } else { means }, position)
-    next = position.after(move) else continue
+    next = position.after(move) else {
+      // The ride is as lost as it was, so the way out has to stay.
+      expect rewind_offer(@tab) == offer
+      continue
+    }
+
     @moves.push(move)
     if next.is_won() { @best = min(next.clock, @best else next.clock) }
   }
@@ -141,4 +153,12 @@ test "a session with every kind of step agrees with a plain list of moves" {
     :finish,
     :reload,
   ])
+}
+
+test "a rider who has dawdled tries every way out, with or without a hint" {
+  set_time_limit(120s)
+  number = each(1..=12)
+  opening: List<Step> = if each(false, true) { [:dawdle(8), :ask_for_hint] } else { [:dawdle(8)] }
+  tries = Heading.all.map(way => Step.ride(:go(way), Means.all[(number + Int(way)) % 4]))
+  play_session(number, opening + tries)
 }
