@@ -44,11 +44,19 @@ pub fn open(take next: Job) {
 pub fn play(move: Move) {
   if @is_watching { return interrupt() }
   if @ride.status() != :riding { return }
+  was_hopeless = @notice == :hopeless
   interrupt()
   if not @trip.play(move) {
     is_taxi = @ride.traffic.has_taxi(@ride.traffic.target(move))
-    @notice = if is_taxi { :blocked_by_taxi } else { :blocked_by_wall }
     if is_taxi { sound.play(:horn) }
+
+    // A warning that the ride is lost, with its offer to rewind, matters more than the obstacle.
+    if was_hopeless {
+      @notice = :hopeless
+    } else if not @ride.is_trapped() {
+      @notice = if is_taxi { :blocked_by_taxi } else { :blocked_by_wall }
+    }
+
     return
   }
 
