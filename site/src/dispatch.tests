@@ -171,3 +171,10 @@ test "scores that can't be read don't stop the game, or the next score from bein
   tab.reload()
   expect score(tab) == ["0", "12", "12"]
 }
+
+test "a fragment that's added to the address doesn't wipe the ride" {
+  tab = open_tab("/?round=1")
+  ride(tab, "..>")
+  tab.visit("/?round=1#top")
+  expect score(tab)[0] == "3"
+}
