@@ -178,3 +178,23 @@ test "a fragment that's added to the address doesn't wipe the ride" {
   tab.visit("/?round=1#top")
   expect score(tab)[0] == "3"
 }
+
+test "Back and Forward between two addresses of one round keep the ride" {
+  set_time_limit(120s)
+  first_level = css(".level .name", text: "1. First Shift")
+
+  // A test's clock starts on this jam's day.
+  (kind, number, button) =
+    each(("round", 1, first_level), ("jam", 20270301, role(:button, "Today's jam")))
+  link = each("/?{kind}=0{number}", "/?from=chat&{kind}={number}", "/?{kind}={number}#top")
+  tab = open_tab(link)
+  finish_planning(tab)
+  tab.click("Rounds")
+  tab.click(button)
+  finish_planning(tab)
+  ride(tab, "..")
+  tab.back()
+  expect tab.address() == link and score(tab).first() == "2"
+  tab.forward()
+  expect tab.address() == "/?{kind}={number}" and score(tab).first() == "2"
+}
