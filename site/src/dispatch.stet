@@ -15,7 +15,8 @@ const random_jams = 90_000
 pub var is_planning = false
 
 task follow_address {
-  restart on router.url
+  // Opening a round wipes the ride, so nothing else in the address may start this again.
+  restart on asked_source()
 
   // The first unfinished round changes as the player goes on, so it's written into the address,
   // which starts this task again.
