@@ -19,3 +19,17 @@ test "a phone on its side can show the whole map" {
 test "nothing runs off the side of the narrowest phone" {
   expect not open_in(320, 568).overflows_horizontally(css("html"))
 }
+
+// The widths include both sides of each change of layout.
+test "any window can show the whole map at a usable size, with nothing off the side" {
+  set_time_limit(120s)
+  tab = open_in(1280, 800)
+  for width in [320, 359, 360, 568, 799, 800, 1024, 1920] {
+    for height in [320, 400, 568, 800, 1200] {
+      tab.resize(width, height)
+      map = tab.bounding_box(css(".board"))
+      expect map.height <= F64(height) and 280.0 <= map.width <= F64(width)
+      expect not tab.overflows_horizontally(css("html, .ticket"))
+    }
+  }
+}
