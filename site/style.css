@@ -77,7 +77,14 @@ dialog > header h2 { margin: 0; }
   h1 { font-size: 1.25rem; }
   main { grid-template: "title" "tickets" "stage" "buttons" "tip" "key" / minmax(0, 1fr); gap: 0.55rem; }
   .title h2, .score dd { font-size: 1.15rem; }
+  /* A phone on its side has room for just the map and the line under it. */
+  .map { max-width: calc((100svh - 3.5rem) * 1.21); margin-inline: auto; }
   .commentary { margin-top: 0.45rem; font-size: 0.9rem; }
+}
+
+@media (width < 360px) {
+  .page > header { gap: 0; }
+  h1 { font-size: 1.05rem; }
 }
 
 @media (prefers-reduced-motion: reduce) {

@@ -28,3 +28,7 @@
   .due, .heat { grid-column: 1 / -1; }
   .heat { height: 4px; margin-top: 0.15rem; }
 }
+
+@media (width < 360px) {
+  .ticket { grid-template-columns: 1.2rem 1fr; padding-inline: 0.3rem; font-size: 0.7rem; }
+}
