@@ -33,3 +33,10 @@ test "any window can show the whole map at a usable size, with nothing off the s
     }
   }
 }
+
+test "on a phone, Stop appears just where Show route was tapped" {
+  tab = open_in(390, 800)
+  button = tab.bounding_box("Show route")
+  tab.click("Show route")
+  expect tab.bounding_box("Stop") == button
+}
