@@ -1,6 +1,7 @@
 // The page has to be playable in a window of any shape. These tests run in Chromium.
 import test_tabs { BrowserTab, css, open_tab }
-import ./player { SilentSpeaker }
+import ./levels { levels }
+import ./player { SilentSpeaker, finish_thinking, hint, ride }
 import ./sound
 
 with test_tabs, sound.Speaker = SilentSpeaker {}
@@ -39,4 +40,26 @@ test "on a phone, Stop appears just where Show route was tapped" {
   button = tab.bounding_box("Show route")
   tab.click("Show route")
   expect tab.bounding_box("Stop") == button
+}
+
+test "the buttons stay where they are, whatever the page has to say" {
+  set_time_limit(120s)
+  tab = open_in(each(320, 390, 1280), 900)
+  tab.set_frame_rate(4)
+  buttons = tab.bounding_box(css(".controls"))
+  always(
+    () => tab.bounding_box(css(".controls")) == buttons,
+    () => {
+      // This rider is blocked, boxed in, gridlocked and then out of time.
+      ride(tab, "^>.......")
+      _ = hint(tab)
+      ride(tab, "....")
+      tab.click("Rewind")
+      finish_thinking(tab)
+      _ = hint(tab)
+      tab.click("Show route")
+      tab.click("Restart")
+      ride(tab, levels[6].route)
+    },
+  )
 }
