@@ -79,7 +79,8 @@ dialog > header h2 { margin: 0; }
   .title h2, .score dd { font-size: 1.15rem; }
   /* A phone on its side has room for just the map and the line under it. */
   .map { max-width: calc((100svh - 3.5rem) * 1.21); margin-inline: auto; }
-  .commentary { margin-top: 0.45rem; font-size: 0.9rem; }
+  /* There's always room for two lines, so that the buttons below don't move under a finger. */
+  .commentary { min-height: 2.8em; margin-top: 0.45rem; font-size: 0.9rem; line-height: 1.4; }
 }
 
 @media (width < 360px) {
