@@ -16,15 +16,16 @@ import ./trip
 
 with Speaker = WebSpeaker {}
 
-// A score is saved only by `record`, which takes only a delivered trip, and only on a move.
+// Only `record` and the sound button save anything. `record` takes only a delivered trip, and only
+// on a move.
 claim never uses Storage.set except [scores.record, sound.toggle]
 claim never uses scores.record except [game.play]
 
-// Only a key, a button or a tap on the map makes a move, so "Show route" and hints never do.
+// Only a key, a button or a tap on the map makes a move. Which keys do is only tested.
 claim never uses trip.Trip.play except [game.play]
 claim never uses game.play except [commands.press, controls.PadButton, StreetMap]
 
-// Only Undo and Rewind take a move back.
+// A move is only taken back by way of these two.
 claim never uses trip.Trip.take_back except [game.take_back, game.rewind]
 
 view Page() {

@@ -85,6 +85,9 @@ pub fn start_over() { open(@job) }
 pub action ask_for_hint() {
   skip if running
 
+  // A hint makes no move, takes none back and starts no new ride.
+  claim Trip.play never called and Trip.take_back never called and Trip.new never called
+
   if @ride.status() != :riding or rewind.running or @is_watching { return }
   @notice = none
   @notice = match await think() {
@@ -109,6 +112,11 @@ pub action rewind() {
 }
 
 pub fn toggle_watching() {
+  // Watching makes no move, takes none back and opens no round.
+  claim never uses Trip.play
+  claim never uses Trip.take_back except [interrupt]  // Stopping Rewind counts as using it.
+  claim never uses open
+
   was_watching = @is_watching
   interrupt()
   if not was_watching { show_route() }
@@ -117,6 +125,9 @@ pub fn toggle_watching() {
 // Plays the route that set the deadlines.
 action show_route() {
   restart if running
+
+  // The player's ride is never started afresh behind the route.
+  claim Trip.new never called
 
   var shown = Scene.still(@job.round.start)
   @demonstration = shown

@@ -50,6 +50,9 @@ pub fn Ride.just_delivered(self) -> Dish? {
 
 // An order is cold once there's no move left in which to deliver it.
 pub fn Ride.is_cold(self, order: Order) -> Bool {
+  spec next_move = @clock + 1
+  claim result == (order.arrival is none and next_move > order.deadline)
+
   order.arrival is none and @clock >= order.deadline
 }
 
