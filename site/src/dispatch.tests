@@ -198,3 +198,14 @@ test "Back and Forward between two addresses of one round keep the ride" {
   tab.forward()
   expect tab.address() == "/?{kind}={number}" and score(tab).first() == "2"
 }
+
+test "a player whose score can't be saved is told so, and keeps the earlier ones" {
+  tab = open_tab("/?round=1")
+  ride(tab, first_route)
+  tab.click("Next round")
+  tab.set_storage_full(true)
+  ride(tab, levels[1].route)
+  expect tab.has_text(css("body"), "couldn't be saved")
+  tab.visit("/?round=1")
+  expect score(tab) == ["0", "12", "12"]
+}

@@ -114,3 +114,11 @@ test "a rider in gridlock who tries to ride out is still told so, and offered Re
   ride(tab, ".".repeat(7) + "<")
   expect commentary(tab).starts_with("Gridlock!") and tab.is_visible("Rewind")
 }
+
+test "asking for a hint again and again makes no move" {
+  tab = open_tab("/")
+  ride(tab, "..")
+  for _ in 0..3 {
+    expect hint(tab).ends_with("You can finish on move 12.") and score(tab)[0] == "2"
+  }
+}

@@ -32,3 +32,12 @@ test "the move on which the food goes cold sounds like a loss" with Speaker = Si
   ride(open_tab("/"), ".".repeat(16))
   expect Speaker.play.calls.map(call => call.args.cue)[13..] == [:wait, :cold]
 }
+
+test "the sound button leaves the scores alone" with Speaker = SilentSpeaker {} {
+  tab = open_tab("/?round=1")
+  ride(tab, first_route)
+  tab.click("Turn sound off")
+  tab.click("Turn sound on")
+  tab.reload()
+  expect score(tab) == ["0", "12", "12"]
+}
