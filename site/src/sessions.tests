@@ -136,7 +136,7 @@ test "a session agrees with a plain list of moves" (number: EarlyLevel, steps: S
 
 test "a session with every kind of step agrees with a plain list of moves" {
   set_time_limit(120s)
-  play_session(each(1, 4, 7), [
+  play_session(each(1..=12), [
     :watch_route(12),
     :head_for_the_doors(5),
     :dawdle(12),

@@ -1,5 +1,5 @@
 import ./helpers { moves, street, three_doors }
-import ./levels { levels }
+import ./levels { Level, levels }
 import ./notation { write_traffic }
 
 test "the search finds the shortest route" {
@@ -77,4 +77,13 @@ test "positions that differ only in a taxi's arrow on a crossing aren't taken fo
   going_east = Ride(street(".@ v.\n>. E>"), _ => 9)
   going_south = Ride(street(".@ v.\n>. Ev"), _ => 9)
   expect fingerprint(going_east) != fingerprint(going_south)
+}
+
+test "the search misses no route that has no move to spare, at any point of any level" {
+  set_time_limit(120s)
+  round = Level { ..levels[each(0..levels.size)], slack: 0 }.round()
+  for done in 0..round.par() {
+    ride = round.start.replayed(round.route[..done]) else panic("blocked")
+    expect solve(ride, 100_000) is some(:route(route)) and route.size == round.par() - done
+  }
 }
