@@ -1,5 +1,5 @@
 // The page has to be playable in a window of any shape. These tests run in Chromium.
-import test_tabs { BrowserTab, css, open_tab }
+import test_tabs { BoundingBox, BrowserTab, css, open_tab }
 import ./levels { levels }
 import ./player { SilentSpeaker, finish_thinking, hint, ride }
 import ./sound
@@ -62,4 +62,39 @@ test "the buttons stay where they are, whatever the page has to say" {
       ride(tab, levels[6].route)
     },
   )
+}
+
+fn is_within(box: BoundingBox, width: Int, height: Int) -> Bool {
+  box.x >= 0.0
+    and box.y >= 0.0
+    and box.x + box.width <= F64(width)
+    and box.y + box.height <= F64(height)
+}
+
+// All that a rider needs is wholly inside a window of this size, and none of it covers the rest.
+fn expect_all_in_sight(tab: BrowserTab, width: Int, height: Int) {
+  tab.resize(width, height)
+  needs = ".board, .commentary, .score div:first-child, .pad button, [aria-label=Undo]"
+  boxes = tab.bounding_boxes(css(needs))
+  expect boxes.size == 9
+  for i, box in boxes {
+    expect is_within(box, width, height) and not boxes[..i].any(other => other.overlaps(box))
+  }
+
+  // Rewind may stick out of its line.
+  if tab.count(css(".commentary button")) == 0 { return }
+  rewind = tab.bounding_box(css(".commentary button"))
+  expect is_within(rewind, width, height) and boxes.count(box => box.overlaps(rewind)) == 1
+}
+
+test "a phone on its side shows the map, its line, the moves and the buttons without scrolling" {
+  set_time_limit(120s)
+  number = each(7, 1, 12)
+  tab = open_tab("/?round={number}")
+  sizes = [(740, 360), (640, 360), (844, 390), (1280, 800)]
+  for (width, height) in sizes { expect_all_in_sight(tab, width, height) }
+  if number != 7 { return }
+  ride(tab, "...")
+  expect hint(tab).ends_with("Rewind")
+  for (width, height) in sizes { expect_all_in_sight(tab, width, height) }
 }
