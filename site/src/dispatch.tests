@@ -1,5 +1,5 @@
-import test_tabs { BrowserTab, becomes_true, css, open_blank_tab, open_tab, role, wait }
-import ./player { SilentSpeaker, dues, first_route, heading, ride, score }
+import test_tabs { becomes_true, css, open_blank_tab, open_tab, role, wait }
+import ./player { SilentSpeaker, dues, finish_planning, first_route, heading, ride, score }
 import ./sound
 
 with test_tabs, sound.Speaker = SilentSpeaker {}
@@ -72,10 +72,6 @@ test "choosing the round that's already open starts it again" {
   tab.click("Rounds")
   tab.click(css(".level .name", text: "1. First Shift"))
   expect score(tab) == ["0", "12", "12"] and tab.count(css(".outcome")) == 0
-}
-
-fn finish_planning(tab: BrowserTab) {
-  expect becomes_true(60s, () => not tab.is_visible("Finding a jam…"))
 }
 
 test "a jam's address gives another browser the same jam, and its route delivers" {

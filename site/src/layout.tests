@@ -1,7 +1,7 @@
 // The page has to be playable in a window of any shape. These tests run in Chromium.
-import test_tabs { BoundingBox, BrowserTab, css, open_tab }
+import test_tabs { BoundingBox, BrowserTab, css, open_blank_tab, open_tab }
 import ./levels { levels }
-import ./player { SilentSpeaker, finish_thinking, hint, ride }
+import ./player { SilentSpeaker, finish_planning, finish_thinking, hint, ride }
 import ./sound
 
 with test_tabs, sound.Speaker = SilentSpeaker {}
@@ -97,4 +97,56 @@ test "a phone on its side shows the map, its line, the moves and the buttons wit
   ride(tab, "...")
   expect hint(tab).ends_with("Rewind")
   for (width, height) in sizes { expect_all_in_sight(tab, width, height) }
+}
+
+// The sizes include both sides of each change of layout, and windows that are all but square.
+fn expect_all_in_sight_in_wide_windows(tab: BrowserTab) {
+  for height in [360, 480, 599, 600, 798, 1080] {
+    for width in [height + 1, 640, 799, 800, 1024, 2560] {
+      if width < 640 or width <= height { continue }
+      expect_all_in_sight(tab, width, height)
+      expect not tab.overflows_horizontally(css("html, .ticket, .tools"))
+    }
+  }
+}
+
+// Buttons are larger on a touch screen.
+fn open_on_device(address: Str, has_touch: Bool) -> BrowserTab {
+  tab = open_blank_tab()
+  if has_touch { tab.add_touch_screen() }
+  tab.visit(address)
+  tab
+}
+
+test "any wide window shows all that a rider needs, with the longest tip or the longest name" {
+  set_time_limit(120s)
+  tab = open_on_device(each("/?round=1", "/?jam=-9223372036854775808"), each(false, true))
+  tab.store(:local, "ride-the-gap.scores", `{"fewest_moves":{"Jam -9223372036854775808":30}}`)
+  finish_planning(tab)
+  expect_all_in_sight_in_wide_windows(tab)
+}
+
+test "any wide window shows all that a rider needs, with Rewind or the longest line" {
+  set_time_limit(120s)
+  tab = open_on_device("/?round=7", each(false, true))
+  tab.set_frame_rate(4)
+  ride(tab, "...")
+  expect hint(tab).ends_with("Rewind")
+  expect_all_in_sight_in_wide_windows(tab)
+  tab.click("Show route")
+  expect_all_in_sight_in_wide_windows(tab)
+  expect tab.is_visible("Stop")
+}
+
+type Level = Int where 1 <= it <= 12
+type Height = Int where 360 <= it <= 1400
+type Excess = Int where 0 <= it <= 1400
+
+test "a wide window of any size shows all that a rider needs" (
+  number: Level,
+  height: Height,
+  excess: Excess,
+) {
+  set_time_limit(120s)
+  expect_all_in_sight(open_tab("/?round={number}"), max(640, height + 1) + excess, height)
 }

@@ -26,6 +26,10 @@ pub fn finish_thinking(tab: BrowserTab) {
   expect becomes_true(60s, () => commentary(tab) != "Reading the traffic…")
 }
 
+pub fn finish_planning(tab: BrowserTab) {
+  expect becomes_true(60s, () => not tab.is_visible("Finding a jam…"))
+}
+
 pub fn hint(tab: BrowserTab) -> Text {
   tab.press("h")
   finish_thinking(tab)
