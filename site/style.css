@@ -50,7 +50,7 @@ main {
 }
 main.planning > :not(.stage), main.planning .commentary { visibility: hidden; }
 .stage { grid-area: stage; }
-.tickets { grid-area: tickets; }
+.tickets { grid-area: tickets; container-type: inline-size; }
 .buttons { grid-area: buttons; }
 .key { grid-area: key; }
 .map { position: relative; }
@@ -60,7 +60,7 @@ main.planning > :not(.stage), main.planning .commentary { visibility: hidden; }
 
 .title { grid-area: title; display: flex; gap: 1rem; justify-content: space-between; align-items: end; }
 .title hgroup { display: block; }
-.title h2 { margin: 0; font-size: 1.45rem; line-height: 1.2; }
+.title h2 { margin: 0; overflow: hidden; font-size: 1.45rem; line-height: 1.2; text-overflow: ellipsis; }
 .title p, .score dt { margin: 0; color: var(--quiet); font-size: 0.72rem; letter-spacing: 0.08em; text-transform: uppercase; }
 .score { display: flex; gap: 0.9rem; margin: 0; text-align: right; }
 .score div { display: block; }
@@ -71,16 +71,33 @@ dialog { width: 44rem; border: 0; border-radius: 18px; background: var(--panel);
 dialog > header { display: flex; align-items: center; justify-content: space-between; }
 dialog > header h2 { margin: 0; }
 
-@media (width < 800px) {
+@media (width < 800px), (height < 600px) {
   .page { max-width: 36rem; padding: 0 0.6rem 1rem; }
   .page > header { height: 3.3rem; }
   h1 { font-size: 1.25rem; }
   main { grid-template: "title" "tickets" "stage" "buttons" "tip" "key" / minmax(0, 1fr); gap: 0.55rem; }
   .title h2, .score dd { font-size: 1.15rem; }
-  /* A phone on its side has room for just the map and the line under it. */
+  /* A small window can at least be scrolled to show the whole map and the line under it. */
   .map { max-width: calc((100svh - 3.5rem) * 1.21); margin-inline: auto; }
   /* There's always room for two lines, so that the buttons below don't move under a finger. */
   .commentary { min-height: 2.8em; margin-top: 0.45rem; font-size: 0.9rem; line-height: 1.4; }
+}
+
+/* In a small window that's wide, such as a phone on its side, the buttons are beside the map, and
+   only the tip and the key may need scrolling to. The map leaves room for the header and its line. */
+@media (640px <= width < 800px) and (orientation: landscape), (width >= 640px) and (height < 600px) {
+  .page { --map-width: max(18rem, (100svh - 5.8rem) * 1.21); max-width: calc(var(--map-width) + 24.5rem); }
+  .page > header { height: 2.75rem; }
+  main {
+    grid-template: "stage title" auto "stage tickets" auto "stage buttons" auto "stage tip" auto "stage key" 1fr / minmax(0, var(--map-width)) minmax(19.5rem, 1fr);
+    gap: 0.35rem 0.7rem;
+  }
+  .map { max-width: none; }
+  .title, .score { gap: 0.65rem; }
+  .title h2 { white-space: nowrap; }
+  /* Rewind stays beside the words when they wrap, and not over them. */
+  .commentary { display: flex; align-items: center; justify-content: center; }
+  .commentary button { flex: none; }
 }
 
 @media (width < 360px) {

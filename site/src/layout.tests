@@ -44,7 +44,8 @@ test "on a phone, Stop appears just where Show route was tapped" {
 
 test "the buttons stay where they are, whatever the page has to say" {
   set_time_limit(120s)
-  tab = open_in(each(320, 390, 1280), 900)
+  (width, height) = each((320, 900), (390, 900), (1280, 900), (640, 360))
+  tab = open_in(width, height)
   tab.set_frame_rate(4)
   buttons = tab.bounding_box(css(".controls"))
   always(
