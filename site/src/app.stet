@@ -1,6 +1,7 @@
 import ./commands
 import ./dispatch
 import ./game
+import ./kept_rides
 import ./panels/briefing { Briefing }
 import ./panels/commentary { Commentary }
 import ./panels/controls { Controls }
@@ -16,14 +17,16 @@ import ./trip
 
 with Speaker = WebSpeaker {}
 
-// Only `record` and the sound button save anything. `record` takes only a delivered trip, and only
-// on a move.
-claim never uses Storage.set except [scores.record, sound.toggle]
+// Only these three save anything. `record` takes only a delivered trip, and only on a move.
+claim never uses Storage.set except [scores.record, kept_rides.save, sound.toggle]
 claim never uses scores.record except [game.play]
 
 // Only a key, a button or a tap on the map makes a move. Which keys do is only tested.
-claim never uses trip.Trip.play except [game.play]
+claim never uses trip.Trip.play except [game.play, trip.Trip.resumed]
 claim never uses game.play except [commands.press, controls.PadButton, StreetMap]
+
+// Moves are only made again when their round is opened.
+claim never uses trip.Trip.resumed except [game.open]
 
 // A move is only taken back by way of these two.
 claim never uses trip.Trip.take_back except [game.take_back, game.rewind]

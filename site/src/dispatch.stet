@@ -15,7 +15,8 @@ const random_jams = 90_000
 pub var is_planning = false
 
 task follow_address {
-  // Opening a round wipes the ride, so nothing else in the address may start this again.
+  // Opening a round replaces this tab's ride with the kept one, so nothing else in the address may
+  // start this again.
   restart on asked_source()
 
   // The first unfinished round changes as the player goes on, so it's written into the address,
@@ -60,8 +61,8 @@ pub fn todays_jam() -> Source { :jam(todays_number()) }
 pub fn random_jam() -> Source { :jam(first_random_jam + Random.below(random_jams)) }
 
 pub fn go_to(source: Source) {
-  // The address may be the same as it was, and then nothing else would restart the round.
-  if game.job.source == source { game.start_over() }
+  // The address may be the same as it was, and then nothing else would open the round.
+  if game.job.source == source { game.reopen() }
   match source {
     :level(number) => router.push("?round={number}")
     :jam(number) => router.push("?jam={number}")

@@ -66,7 +66,7 @@ test "two tabs keep each other's scores" {
   expect first.count(css(".level .earned")) == 6
 }
 
-test "choosing the round that's already open starts it again" {
+test "choosing the open round starts it again once it's delivered" {
   tab = open_tab("/?round=1")
   ride(tab, first_route)
   tab.click("Rounds")

@@ -1,5 +1,6 @@
 // The round that's being played, and everything that the player can do to it.
 import ./job { Job, level_job }
+import ./kept_rides
 import ./ride { Ride }
 import ./scene { Scene }
 import ./scores
@@ -36,7 +37,12 @@ pub live is_thinking = ask_for_hint.running or rewind.running
 
 pub fn open(take next: Job) {
   interrupt()
-  @trip = Trip(next)
+  @trip = kept_rides.load(next)
+}
+
+// For when the open round is chosen again. This tab's ride stands, whatever another has saved.
+pub fn reopen() {
+  if @trip.is_delivered() { open(@job) } else if @is_watching { interrupt() }
 }
 
 // While the route is being shown, a move only stops it, since it wasn't meant for the player's
@@ -60,7 +66,8 @@ pub fn play(move: Move) {
     return
   }
 
-  if @trip.ride().status() == :delivered { scores.record(@trip) }
+  kept_rides.save(@trip)
+  if @trip.is_delivered() { scores.record(@trip) }
   sound.play(cue_for(move, @ride))
 }
 
@@ -76,10 +83,15 @@ fn cue_for(move: Move, after: Ride) -> sound.Cue {
 pub fn take_back() {
   if @is_watching { return interrupt() }
   interrupt()
-  @trip.take_back()
+  if @trip.take_back() { kept_rides.save(@trip) }
 }
 
-pub fn start_over() { open(@job) }
+pub fn start_over() {
+  interrupt()
+  if not @can_undo { return }
+  @trip = Trip(@job)
+  kept_rides.save(@trip)
+}
 
 // Finds the next move of the fastest route that's left, or says that there's none.
 pub action ask_for_hint() {
@@ -104,7 +116,7 @@ pub action rewind() {
   @notice = none
   clock = @ride.clock
   while @can_undo and await think() == :no_route {
-    @trip.take_back()
+    if @trip.take_back() { kept_rides.save(@trip) }
     await sleep(150ms)
   }
 

@@ -1,4 +1,4 @@
-// Reads and writes a street as text, for the rounds and the tests.
+// Reads and writes a street as text, for the rounds and the tests. Kept rides are routes.
 //
 // Each square is two characters. The first is its ground: # for a building, . for an alley, 1 to 3
 // for a doorway, an arrow for a lane, or N, E, S or W for a crossing where that heading has
@@ -53,6 +53,10 @@ pub fn read_route(text: Str) -> List<Move>? {
   }
 
   route
+}
+
+pub fn write_route(route: [Move]) -> Text {
+  route.map(move => "{Char(move_letter(move))}").join("")
 }
 
 pub fn write_traffic(traffic: Traffic) -> Text {

@@ -22,3 +22,7 @@ test "a malformed street isn't read" {
 
 expect read_route("^.<") == some([:go(:north), :wait, :go(:west)])
 expect read_route("^x") is none
+
+test "a route is read as it was written" (route: List<Move>) {
+  expect read_route(write_route(route)) == some(route)
+}

@@ -15,6 +15,11 @@ pub fn ride(tab: BrowserTab, route: Str) {
   }
 }
 
+pub fn choose_round(tab: BrowserTab, number: Int) {
+  tab.click("Rounds")
+  tab.click(css(".level:nth-child({number})"))
+}
+
 pub fn dues(tab: BrowserTab) -> List<Text> { tab.texts(css(".due")) }
 
 // Returns the moves so far, and par.

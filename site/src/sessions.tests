@@ -110,7 +110,7 @@ fn Session.take(edit self, step: Step) {
     }
     :reload => {
       @tab.reload()
-      @moves.clear()
+      if @position().is_won() { @moves.clear() }
     }
   }
 }

@@ -7,7 +7,7 @@ import ./traffic { Move }
 pub type Trip {
   pub readonly job: Job,
   pub readonly scene: Scene,
-  pub readonly moves: ProofOnly<List<Move>>,
+  pub readonly moves: List<Move>,
   earlier: List<Ride>,
 }
   // The position is what the moves make of the round's start, and so is each earlier one.
@@ -19,10 +19,22 @@ pub fn Trip.new(take job: Job) -> Trip {
   claim result.job == job and result.moves.is_empty()
 
   scene = Scene.still(job.round.start)
-  Trip { job, scene, moves: proof_only([]), earlier: [] }
+  Trip { job, scene, moves: [], earlier: [] }
+}
+
+// Makes the moves again. It starts afresh if one of them can't be made, or they deliver everything.
+pub fn Trip.resumed(job: Job, moves: [Move]) -> Trip {
+  var trip = Trip(job)
+  for move in moves {
+    if not trip.play(move) { return Trip(job) }
+  }
+
+  if trip.is_delivered() { Trip(job) } else { trip }
 }
 
 pub fn Trip.ride(self) -> read Ride { @scene.ride }
+
+pub fn Trip.is_delivered(self) -> Bool { @scene.ride.status() == :delivered }
 
 // Returns false if the move is blocked, or the ride is over.
 pub fn Trip.play(edit self, move: Move) -> Bool {
@@ -36,7 +48,7 @@ pub fn Trip.play(edit self, move: Move) -> Bool {
   next = @scene.ride.after(move) else return false
   proof one_more_move(@job.round.start, @moves, move)
   @earlier.push(@scene.ride)
-  @moves = proof_only(@moves + [move])
+  @moves.push(move)
   @scene = @scene.then(next)
   true
 }
@@ -47,13 +59,15 @@ pub fn Trip.can_undo(self) -> Bool {
   not @earlier.is_empty()
 }
 
-// Goes back to the position that the latest move was made from, if there was one.
-pub fn Trip.take_back(edit self) {
+// Goes back to the position that the latest move was made from. Returns false if there was none.
+pub fn Trip.take_back(edit self) -> Bool {
+  claim result == not old @moves.is_empty()
   claim @job == old @job and @moves == (old @moves)[..max(0, old @moves.size - 1)]
 
-  ride = @earlier.pop() else return
-  @moves = proof_only(@moves[..@moves.size - 1])
+  ride = @earlier.pop() else return false
+  _ = @moves.pop()
   @scene = @scene.then(ride)
+  true
 }
 
 // A move and then Undo give back the very position that the move was made from.
@@ -61,6 +75,6 @@ pub fn undo_cancels_a_move(trip: Trip, move: Move) -> Bool {
   claim result
 
   var later = trip
-  if later.play(move) { later.take_back() }
+  if later.play(move) { _ = later.take_back() }
   later.scene.ride == trip.scene.ride and later.earlier == trip.earlier
 }
