@@ -25,8 +25,8 @@ claim never uses scores.record except [game.play]
 claim never uses trip.Trip.play except [game.play, trip.Trip.resumed]
 claim never uses game.play except [commands.press, controls.PadButton, StreetMap]
 
-// Moves are only made again when their round is opened.
-claim never uses trip.Trip.resumed except [game.open]
+// Moves are only made again when their round is opened, or a restart is undone.
+claim never uses trip.Trip.resumed except [game.open, game.take_back]
 
 // A move is only taken back by way of these two.
 claim never uses trip.Trip.take_back except [game.take_back, game.rewind]

@@ -58,6 +58,8 @@ test "Undo takes back one move and its delivery, and Restart takes back all" {
   tab.press("z")
   expect rider_at(tab, 7, 5) and dues(tab)[0] == "13 moves left"
   tab.click("Restart")
+  expect score(tab)[0] == "0"
+  tab.reload()
   tab.press("z")
   expect tab.screen() == start
 }

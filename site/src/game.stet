@@ -31,7 +31,9 @@ pub live job = @trip.job
 pub live scene = @demonstration else @trip.scene
 pub live is_watching = @demonstration is not none
 pub live ride = @scene.ride
+pub live has_moved = not @trip.moves.is_empty()
 pub live can_undo = @trip.can_undo()
+pub live can_undo_restart = not @trip.dropped.is_empty()
 pub live hinted: Move? = if @notice is some(:hint(move, _)) { move } else { none }
 pub live is_thinking = ask_for_hint.running or rewind.running
 
@@ -83,14 +85,12 @@ fn cue_for(move: Move, after: Ride) -> sound.Cue {
 pub fn take_back() {
   if @is_watching { return interrupt() }
   interrupt()
-  if @trip.take_back() { kept_rides.save(@trip) }
+  if @trip.undo() { kept_rides.save(@trip) }
 }
 
 pub fn start_over() {
   interrupt()
-  if not @can_undo { return }
-  @trip = Trip(@job)
-  kept_rides.save(@trip)
+  if @trip.restart() { kept_rides.save(@trip) }
 }
 
 // Finds the next move of the fastest route that's left, or says that there's none.
@@ -115,7 +115,7 @@ pub action rewind() {
   ask_for_hint.stop()
   @notice = none
   clock = @ride.clock
-  while @can_undo and await think() == :no_route {
+  while @has_moved and await think() == :no_route {
     if @trip.take_back() { kept_rides.save(@trip) }
     await sleep(150ms)
   }

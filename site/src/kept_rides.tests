@@ -90,6 +90,10 @@ test "a cold ride comes back with its card, and what Rewind takes back stays tak
   ride(tab, ".".repeat(11))
   tab.reload()
   expect tab.is_visible("The noodles went cold") and Speaker.play.calls.size == 11
+  tab.click("Try again")
+  expect tab.count(css(".outcome")) == 0
+  tab.press("z")
+  expect tab.is_visible("The noodles went cold")
   tab.click("Rewind")
   finish_thinking(tab)
   expect commentary(tab).starts_with("Took back 9 moves.")

@@ -28,8 +28,14 @@ type Step =
   | watch_route(seconds: Count)
   | reload
 
-// `moves` are those that haven't been taken back.
-type Session { tab: BrowserTab, number: Int, moves: List<Move> = [], best: Int? = none }
+// `moves` are those that haven't been taken back, and `offer` is the ride before a restart.
+type Session {
+  tab: BrowserTab,
+  number: Int,
+  moves: List<Move> = [],
+  offer: List<Move>? = none,
+  best: Int? = none,
+}
 
 fn Session.position(self) -> Position {
   var position = start_of(levels[@number - 1])
@@ -51,15 +57,16 @@ fn rewind_offer(tab: BrowserTab) -> List<Text> {
 fn Session.ride(edit self, route: [Move], means: Means = :arrow_key) {
   for move in route {
     position = @position()
-    offer = rewind_offer(@tab)
+    way_out = rewind_offer(@tab)
     make(@tab, move, if position.is_over() { :arrow_key } else { means }, position)
     next = position.after(move) else {
       // The ride is as lost as it was, so the way out has to stay.
-      expect rewind_offer(@tab) == offer
+      expect rewind_offer(@tab) == way_out
       continue
     }
 
     @moves.push(move)
+    @offer = none
     if next.is_won() { @best = min(next.clock, @best else next.clock) }
   }
 }
@@ -94,12 +101,19 @@ fn Session.take(edit self, step: Step) {
     :finish => @ride(@fastest_finish() else [])
     :undo => {
       @tab.press(if @moves.size % 2 == 0 { "z" } else { "control+z" })
-      _ = @moves.pop()
+      if @offer.take() is some(ride) { @moves = ride } else { _ = @moves.pop() }
       expect commentary(@tab) == remark(@position())
     }
     :restart => {
       @tab.press("r")
+      if not @moves.is_empty() and not @position().is_won() { @offer = @moves }
       @moves.clear()
+      expect commentary(@tab)
+        == if @offer is none {
+          remark(@position())
+        } else {
+          "Restarted. Undo brings your ride back."
+        }
     }
     :ask_for_hint => @ask_for_hint()
     :rewind => @rewind()
@@ -110,6 +124,7 @@ fn Session.take(edit self, step: Step) {
     }
     :reload => {
       @tab.reload()
+      @offer = none
       if @position().is_won() { @moves.clear() }
     }
   }
@@ -120,7 +135,8 @@ fn play_session(number: Int, steps: [Step]) {
   for step in steps {
     session.take(step)
     expect_shown(session.tab, session.position())
-    expect session.tab.is_disabled("Undo") == session.moves.is_empty()
+    expect session.tab.is_disabled("Undo") == (session.moves.is_empty() and session.offer is none)
+    expect session.tab.is_disabled("Restart") == session.moves.is_empty()
     expect score(session.tab).get(2)?.to_int() == session.best
   }
 }

@@ -9,6 +9,8 @@ pub type Trip {
   pub readonly scene: Scene,
   pub readonly moves: List<Move>,
   earlier: List<Ride>,
+  // The moves that a restart dropped, for as long as Undo can bring them back.
+  pub readonly dropped: List<Move> = [],
 }
   // The position is what the moves make of the round's start, and so is each earlier one.
   claim @job.round.start.after_each(@moves) == some(@scene.ride)
@@ -24,12 +26,12 @@ pub fn Trip.new(take job: Job) -> Trip {
 
 // Makes the moves again. It starts afresh if one of them can't be made, or they deliver everything.
 pub fn Trip.resumed(job: Job, moves: [Move]) -> Trip {
-  var trip = Trip(job)
+  var trip = Trip(copy job)
   for move in moves {
-    if not trip.play(move) { return Trip(job) }
+    if not trip.play(move) { return Trip(copy job) }
   }
 
-  if trip.is_delivered() { Trip(job) } else { trip }
+  if trip.is_delivered() { Trip(copy job) } else { trip }
 }
 
 pub fn Trip.ride(self) -> read Ride { @scene.ride }
@@ -49,14 +51,29 @@ pub fn Trip.play(edit self, move: Move) -> Bool {
   proof one_more_move(@job.round.start, @moves, move)
   @earlier.push(@scene.ride)
   @moves.push(move)
+  @dropped = []
   @scene = @scene.then(next)
   true
 }
 
-pub fn Trip.can_undo(self) -> Bool {
-  claim result == not @moves.is_empty()
+// Goes back to the start. Returns false if no move has been made, and then leaves `dropped` alone.
+pub fn Trip.restart(edit self) -> Bool {
+  if @moves.is_empty() { return false }
+  self = Trip { ..Trip(copy @job), dropped: if @is_delivered() { [] } else { @moves } }
+  true
+}
 
-  not @earlier.is_empty()
+pub fn Trip.can_undo(self) -> Bool {
+  claim result == not (@moves.is_empty() and @dropped.is_empty())
+
+  not @earlier.is_empty() or not @dropped.is_empty()
+}
+
+// Takes back a restart, or else the latest move. Returns false if there's neither.
+pub fn Trip.undo(edit self) -> Bool {
+  if @dropped.is_empty() { return @take_back() }
+  self = Trip.resumed(@job, @dropped)
+  true
 }
 
 // Goes back to the position that the latest move was made from. Returns false if there was none.
@@ -75,6 +92,6 @@ pub fn undo_cancels_a_move(trip: Trip, move: Move) -> Bool {
   claim result
 
   var later = trip
-  if later.play(move) { _ = later.take_back() }
+  if later.play(move) { _ = later.undo() }
   later.scene.ride == trip.scene.ride and later.earlier == trip.earlier
 }

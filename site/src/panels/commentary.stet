@@ -13,6 +13,8 @@ pub view Commentary() {
     } else if game.notice is some(notice) {
       "{explain(notice)}"
       if notice == :hopeless { <RewindButton/> }
+    } else if game.can_undo_restart {
+      "Restarted. Undo brings your ride back."
     } else if game.ride.status() == :riding and game.ride.is_trapped() {
       "Gridlock! No gap will come in time."
       <RewindButton/>

@@ -17,7 +17,7 @@ pub view Controls() {
       <button aria-label="Undo" disabled={not game.can_undo} on.click={game.take_back()}>
         <Icon name={icons.undo_2}/>"Undo"<KeyCaps keys="z"/>
       </button>
-      <button aria-label="Restart" disabled={not game.can_undo} on.click={game.start_over()}>
+      <button aria-label="Restart" disabled={not game.has_moved} on.click={game.start_over()}>
         <Icon name={icons.rotate_ccw}/>"Restart"<KeyCaps keys="r"/>
       </button>
       <button

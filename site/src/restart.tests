@@ -1,0 +1,119 @@
+// Undo takes back a restart.
+import test_tabs { css, open_tab, wait }
+import ./player { SilentSpeaker, choose_round, commentary, first_route, hint, ride, score }
+import ./sound
+
+with test_tabs, sound.Speaker = SilentSpeaker {}
+
+const offer = "Restarted. Undo brings your ride back."
+
+test "Undo brings a restarted ride back, until the next move" {
+  tab = open_tab("/?round=1")
+  ride(tab, "..>")
+  tab.press("r")
+  tab.press("r")
+  expect score(tab)[0] == "0" and commentary(tab) == offer
+  ride(tab, "^")
+  expect commentary(tab) == "There's a taxi in the way."
+  tab.press("z")
+  expect score(tab)[0] == "3"
+  tab.reload()
+  expect score(tab)[0] == "3"
+
+  tab.click("Show route")
+  tab.press("r")
+  expect commentary(tab) == offer
+  tab.press("z")
+  expect score(tab)[0] == "3"
+
+  tab.press("r")
+  ride(tab, ".")
+  tab.press("z")
+  expect score(tab)[0] == "0" and tab.is_disabled("Undo")
+  tab.reload()
+  expect score(tab)[0] == "0" and tab.is_disabled("Undo")
+}
+
+test "the buttons restart and undo it too, and Undo then goes on through the moves" {
+  tab = open_tab("/?round=1")
+  ride(tab, "..>")
+  before = tab.screen()
+  tab.click("Restart")
+  expect tab.is_disabled("Restart") and tab.stored_keys(:local).is_empty()
+
+  // Z has to work too, though the button that had the focus is now disabled.
+  if each(true, false) { tab.click("Undo") } else { tab.press("z") }
+  expect tab.screen() == before and sound.Speaker.play.calls.size == 3
+  tab.click("Undo")
+  expect score(tab)[0] == "2"
+}
+
+test "the offer outlasts a hint, the route and choosing the open round" {
+  tab = open_tab("/?round=1")
+  ride(tab, "..>")
+  tab.press("r")
+  choose_round(tab, 1)
+  expect commentary(tab) == offer
+  expect hint(tab).ends_with("You can finish on move 12.")
+
+  // These only stop the route.
+  for key in ["space", "z"] {
+    tab.click("Show route")
+    wait(2s)
+    tab.press(key)
+    expect score(tab)[0] == "0" and commentary(tab) == offer
+  }
+
+  tab.press("z")
+  expect score(tab)[0] == "3"
+}
+
+test "a reload or another round ends the offer, and the ride stays cleared" {
+  tab = open_tab("/?round=1")
+  ride(tab, "..>")
+  tab.press("r")
+  if each(true, false) {
+    tab.reload()
+  } else {
+    choose_round(tab, 2)
+    expect tab.is_disabled("Undo")
+    tab.back()
+  }
+
+  tab.press("z")
+  expect score(tab)[0] == "0" and tab.is_disabled("Undo") and commentary(tab) != offer
+}
+
+test "restarting a delivered ride makes no offer" {
+  tab = open_tab("/?round=1")
+  ride(tab, first_route)
+  if each(true, false) {
+    tab.click("Ride again")
+  } else {
+    tab.click("Show route")
+    tab.press("r")
+  }
+
+  tab.press("z")
+  expect score(tab) == ["0", "12", "12"] and tab.is_disabled("Undo") and commentary(tab) != offer
+}
+
+test "a restart just as the route has delivered still offers the player's own ride" {
+  tab = open_tab("/?round=1")
+  ride(tab, "<v")
+  tab.click("Show route")
+  wait(7500ms)
+  expect tab.count(css(".ticket.served")) == 3
+  tab.press("r")
+  tab.press("z")
+  expect score(tab) == ["2", "12"]
+}
+
+test "a restart can be undone in a browser that can't save" {
+  tab = open_tab("/?round=1")
+  tab.set_storage_full(true)
+  ride(tab, "..>")
+  tab.press("r")
+  tab.press("z")
+  expect score(tab)[0] == "3"
+}
