@@ -32,6 +32,15 @@ task follow_address {
   @is_planning = false
 }
 
+// Back may wake a page that the browser put aside, whose round has been ridden further since.
+task catch_up {
+  loop {
+    await Window.wait_for(["pagehide"])
+    await Window.wait_for(["pageshow"])
+    game.open(game.job)
+  }
+}
+
 fn asked_source() -> Source? {
   if router.query("jam")?.to_int() is some(number) { return :jam(number) }
   number = try router.query("round")?.to_int()
