@@ -4,7 +4,7 @@ import ./controls { Means, make, names }
 import ./helpers { moves }
 import ./levels { levels }
 import ./model { Position }
-import ./player { SilentSpeaker, commentary, finish_thinking, hint, score }
+import ./player { SilentSpeaker, choose_round, commentary, finish_thinking, hint, rider_at, score }
 import ./screen { expect_shown, remark, start_of }
 import ./solver
 import ./sound
@@ -130,13 +130,20 @@ fn Session.take(edit self, step: Step) {
   }
 }
 
+// Comparing the whole map is slow, so this leaves out the taxis.
+fn Session.expect_progress(self) {
+  rider = @position().street.rider()
+  expect rider_at(@tab, rider.x, rider.y) and score(@tab)[0] == "{@moves.size}"
+  expect @tab.is_disabled("Undo") == (@moves.is_empty() and @offer is none)
+  expect @tab.is_disabled("Restart") == @moves.is_empty()
+}
+
 fn play_session(number: Int, steps: [Step]) {
   var session = Session { tab: open_tab("/?round={number}"), number }
   for step in steps {
     session.take(step)
     expect_shown(session.tab, session.position())
-    expect session.tab.is_disabled("Undo") == (session.moves.is_empty() and session.offer is none)
-    expect session.tab.is_disabled("Restart") == session.moves.is_empty()
+    session.expect_progress()
     expect score(session.tab).get(2)?.to_int() == session.best
   }
 }
@@ -166,6 +173,7 @@ test "a session with every kind of step agrees with a plain list of moves" {
     :ride(:go(:north), :tap),
     :restart,
     :undo,
+    :reload,
     :finish,
     :reload,
   ])
@@ -177,4 +185,58 @@ test "a rider who has dawdled tries every way out, with or without a hint" {
   opening: List<Step> = if each(false, true) { [:dawdle(8), :ask_for_hint] } else { [:dawdle(8)] }
   tries = Heading.all.map(way => Step.ride(:go(way), Means.all[(number + Int(way)) % 4]))
   play_session(number, opening + tries)
+}
+
+// With so few rounds, two tabs are often on the same one.
+type SharedLevel = Int where 1 <= it <= 2
+type Side = left | right
+type TabStep = take(Side, Step) | choose(Side, SharedLevel)
+type TabSteps = List<TabStep> where it.size <= 12
+
+// Two tabs share a browser, in which each round keeps the moves that were changed last.
+fn play_in_two_tabs(steps: [TabStep]) {
+  var sessions = Side.all.map(_ => Session { tab: open_tab("/?round=1"), number: 1 })
+  var kept = Map<Int, List<Move>>()
+  for tab_step in steps {
+    match tab_step {
+      :take(side, step) => {
+        edit session = sessions[Int(side)]
+        before = copy session.moves
+        session.take(step)
+        if step == :reload {
+          session.moves = kept.get(session.number) else []
+        } else if session.moves != before {
+          kept[session.number] = if session.position().is_won() { [] } else { session.moves }
+        }
+      }
+      :choose(side, number) => {
+        edit session = sessions[Int(side)]
+        choose_round(session.tab, number)
+        if number != session.number or session.position().is_won() {
+          session = Session { tab: session.tab, number, moves: kept.get(number) else [] }
+        }
+      }
+    }
+
+    for session in sessions { session.expect_progress() }
+    for number in 1..=2 {
+      stored = sessions[0].tab.stored(:local, "ride-the-gap.moves.round-{number}") else ""
+      expect moves(stored) == (kept.get(number) else [])
+    }
+  }
+}
+
+test "two tabs agree with a plain list of moves for each round" (steps: TabSteps) {
+  set_time_limit(120s)
+  play_in_two_tabs(steps)
+}
+
+test "a tab that restarts, undoes that or delivers replaces what the other had kept" {
+  play_in_two_tabs([
+    :take(:left, :dawdle(2)),
+    :take(:right, :head_for_the_doors(5)),
+    :take(:left, :restart),
+    :take(:right, each(Step.reload, Step.dawdle(1))),
+    :take(:left, each(Step.undo, Step.restart, Step.finish)),
+  ])
 }
