@@ -1,7 +1,8 @@
 // Opens the built site in a plain Chromium, for what Stet's page tests can't see.
 import { spawn } from "node:child_process";
 import { once } from "node:events";
-import { existsSync, mkdtempSync, readFileSync, rmSync } from "node:fs";
+import { existsSync, mkdtempSync, readFileSync } from "node:fs";
+import { rm } from "node:fs/promises";
 import { createServer } from "node:http";
 import { tmpdir } from "node:os";
 import { delimiter, extname, join } from "node:path";
@@ -20,15 +21,16 @@ export async function withTab(steps) {
   const ended = once(browser, "close");
   const send = connect(browser);
   try {
-    await Promise.race([
+    return await Promise.race([
       openTab(send, `http://127.0.0.1:${server.address().port}`).then(steps),
       ended.then(() => Promise.reject(new Error("Chromium stopped, or ran out of time."))),
     ]);
   } finally {
-    browser.kill();
+    // A signal would leave its helpers writing to the profile. No reply may come to this.
+    if (browser.exitCode === null && !browser.killed) send("Browser.close");
     await ended;
     server.close();
-    rmSync(profile, { recursive: true, maxRetries: 10 });
+    await rm(profile, { recursive: true, maxRetries: 10 });
   }
 }
 
