@@ -21,6 +21,9 @@ with Speaker = WebSpeaker {}
 claim never uses Storage.set except [scores.record, kept_rides.save, sound.toggle]
 claim never uses scores.record except [game.play]
 
+// The kept ride only changes with a move, Undo, Rewind or a restart.
+claim never uses kept_rides.save except [game.play, game.take_back, game.rewind, game.start_over]
+
 // Only a key, a button or a tap on the map makes a move. Which keys do is only tested.
 claim never uses trip.Trip.play except [game.play, trip.Trip.resumed]
 claim never uses game.play except [commands.press, controls.PadButton, StreetMap]
@@ -28,8 +31,9 @@ claim never uses game.play except [commands.press, controls.PadButton, StreetMap
 // Moves are only made again when their round is opened, or a restart is undone.
 claim never uses trip.Trip.resumed except [game.open, game.take_back]
 
-// A move is only taken back by way of these two.
+// Moves are only taken back or dropped by way of these.
 claim never uses trip.Trip.take_back except [game.take_back, game.rewind]
+claim never uses trip.Trip.restart except [game.start_over]
 
 view Page() {
   <div class="page dark" on.keydown={if not dispatch.is_planning { commands.press(event) }}>

@@ -38,6 +38,11 @@ pub live hinted: Move? = if @notice is some(:hint(move, _)) { move } else { none
 pub live is_thinking = ask_for_hint.running or rewind.running
 
 pub fn open(take next: Job) {
+  // Opening a round is silent, earns no score and saves nothing.
+  claim never uses sound.play
+  claim never uses scores.record
+  claim never uses Storage.set except [interrupt]  // Stopping Rewind counts as using it.
+
   interrupt()
   @trip = kept_rides.load(next)
 }
@@ -99,6 +104,7 @@ pub action ask_for_hint() {
 
   // A hint makes no move, takes none back and starts no new ride.
   claim Trip.play never called and Trip.take_back never called and Trip.new never called
+  claim kept_rides.save never called
 
   if @ride.status() != :riding or rewind.running or @is_watching { return }
   @notice = none
@@ -128,6 +134,8 @@ pub fn toggle_watching() {
   claim never uses Trip.play
   claim never uses Trip.take_back except [interrupt]  // Stopping Rewind counts as using it.
   claim never uses open
+  claim never uses Trip.restart
+  claim never uses Storage.set except [interrupt]
 
   was_watching = @is_watching
   interrupt()

@@ -4,9 +4,19 @@
 // round's ride. They aren't slots, since a tab mustn't follow what another does on the same round.
 import ./job { Job, Source }
 import ./notation
+import ./traffic { Move }
 import ./trip { Trip }
 
 pub fn load(take job: Job) -> Trip {
+  claim never uses Storage.set
+  claim Storage.get.calls.size == 1
+  claim result.job == job and not result.is_delivered() and result.dropped.is_empty()
+
+  // The moves are those saved for this round if they're an unfinished ride, and otherwise none.
+  claim every Storage.get(area, key) returned stored {
+    area == :local and key == key_of(job.source) and result.moves == moves_in(stored, job)
+  }
+
   text = Storage.get(:local, key_of(job.source)) else return Trip(job)
   moves = notation.read_route(text) else return Trip(job)
   Trip.resumed(job, moves)
@@ -14,6 +24,17 @@ pub fn load(take job: Job) -> Trip {
 
 // Call this only when the trip's moves have changed, or it could replace another tab's later ride.
 pub fn save(trip: Trip) {
+  claim Storage.set.calls.size == 1
+  claim before Storage.set(area, key, value) {
+    area == :local
+      and key == key_of(trip.job.source)
+      and if trip.moves.is_empty() or trip.job.round.start.is_won_by(trip.moves) {
+        value is none
+      } else {
+        value is some(written) and notation.read_route(written) == some(trip.moves)
+      }
+  }
+
   is_kept = not trip.moves.is_empty() and not trip.is_delivered()
   text: Text? = if is_kept { notation.write_route(trip.moves) } else { none }
 
@@ -26,4 +47,13 @@ fn key_of(source: Source) -> Text {
     :level(number) => "ride-the-gap.moves.round-{number}"
     :jam(number) => "ride-the-gap.moves.jam-{number}"
   }
+}
+
+spec fn moves_in(stored: Text?, job: Job) -> [Move] {
+  moves = notation.read_route(stored else "") else return []
+  if job.round.start.is_left_unfinished_by(moves) { moves } else { [] }
+}
+
+pub proof fn no_two_rounds_share_a_key(a: Source, b: Source) {
+  claim a == b or key_of(a) != key_of(b)
 }

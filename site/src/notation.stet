@@ -47,8 +47,13 @@ fn read_ground(letter: u8) -> Ground? {
 fn read_arrow(letter: u8) -> Heading? { Heading.all[try arrows.bytes.find(letter)] }
 
 pub fn read_route(text: Str) -> List<Move>? {
+  claim (result is not none) == every letter in text.bytes { "^>v<.".bytes.has(letter) }
+  claim if result is some(route) { route.map(move_letter) == text.bytes }
+
   var route = List<Move>()
-  for letter in text.bytes {
+  for i, letter in text.bytes {
+    invariant route.map(move_letter) == text.bytes[..i]
+
     route.push(try all_moves.first_where(move => move_letter(move) == letter))
   }
 
@@ -56,7 +61,16 @@ pub fn read_route(text: Str) -> List<Move>? {
 }
 
 pub fn write_route(route: [Move]) -> Text {
-  route.map(move => "{Char(move_letter(move))}").join("")
+  claim read_route(result) == some(route)
+
+  var text = ""
+  for i, move in route {
+    invariant text.bytes == route[..i].map(move_letter)
+
+    text.push(move_letter(move))
+  }
+
+  text
 }
 
 pub fn write_traffic(traffic: Traffic) -> Text {

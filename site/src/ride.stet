@@ -172,6 +172,11 @@ pub spec fn Ride.is_won_by(self, route: [Move]) -> Bool {
   @after_each(route) is some(end) and end.status() == :delivered
 }
 
+// The route can be ridden to its end, and leaves an order undelivered, whether warm or cold.
+pub spec fn Ride.is_left_unfinished_by(self, route: [Move]) -> Bool {
+  @after_each(route) is some(end) and end.status() != :delivered
+}
+
 pub proof fn one_more_move(start: Ride, route: [Move], move: Move) {
   decreases route.size
   claim if start.after_each(route) is some(ride) {

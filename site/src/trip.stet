@@ -16,9 +16,12 @@ pub type Trip {
   claim @job.round.start.after_each(@moves) == some(@scene.ride)
   claim @earlier.size == @moves.size
     and every i, ride in @earlier { @job.round.start.after_each(@moves[..i]) == some(ride) }
+  // Undo can only bring a ride back before the next move, and never a delivered one.
+  claim @dropped.is_empty()
+    or (@moves.is_empty() and @job.round.start.is_left_unfinished_by(@dropped))
 
 pub fn Trip.new(take job: Job) -> Trip {
-  claim result.job == job and result.moves.is_empty()
+  claim result.job == job and result.moves.is_empty() and result.dropped.is_empty()
 
   scene = Scene.still(job.round.start)
   Trip { job, scene, moves: [], earlier: [] }
@@ -26,8 +29,21 @@ pub fn Trip.new(take job: Job) -> Trip {
 
 // Makes the moves again. It starts afresh if one of them can't be made, or they deliver everything.
 pub fn Trip.resumed(job: Job, moves: [Move]) -> Trip {
+  claim result.job == job and result.dropped.is_empty()
+  claim if job.round.start.is_left_unfinished_by(moves) {
+    result.moves == moves
+  } else {
+    result.moves.is_empty()
+  }
+
+  // No moves, wherever they came from, give a ride that has already been won.
+  claim any order in result.scene.ride.orders { order.arrival is none }
+
   var trip = Trip(copy job)
-  for move in moves {
+  for i, move in moves {
+    invariant trip.job == job and trip.moves == moves[..i] and trip.dropped.is_empty()
+    invariant trip.scene.ride.after_each(moves[i..]) == job.round.start.after_each(moves)
+
     if not trip.play(move) { return Trip(copy job) }
   }
 
@@ -42,7 +58,7 @@ pub fn Trip.is_delivered(self) -> Bool { @scene.ride.status() == :delivered }
 pub fn Trip.play(edit self, move: Move) -> Bool {
   claim result == ((old @scene.ride).after(move) is not none)
   claim if result {
-    @job == old @job and @moves == old @moves + [move]
+    @job == old @job and @moves == old @moves + [move] and @dropped.is_empty()
   } else {
     identical(self, old self)
   }
@@ -58,6 +74,16 @@ pub fn Trip.play(edit self, move: Move) -> Bool {
 
 // Goes back to the start. Returns false if no move has been made, and then leaves `dropped` alone.
 pub fn Trip.restart(edit self) -> Bool {
+  claim result == not old @moves.is_empty()
+  claim @job == old @job and @moves.is_empty()
+  claim if not result {
+    identical(self, old self)
+  } else if @job.round.start.is_won_by(old @moves) {
+    @dropped.is_empty()
+  } else {
+    @dropped == old @moves
+  }
+
   if @moves.is_empty() { return false }
   self = Trip { ..Trip(copy @job), dropped: if @is_delivered() { [] } else { @moves } }
   true
@@ -71,6 +97,14 @@ pub fn Trip.can_undo(self) -> Bool {
 
 // Takes back a restart, or else the latest move. Returns false if there's neither.
 pub fn Trip.undo(edit self) -> Bool {
+  claim result == old @can_undo()
+  claim @job == old @job and @dropped.is_empty()
+  claim if old @dropped.is_empty() {
+    @moves == (old @moves)[..max(0, old @moves.size - 1)]
+  } else {
+    @moves == old @dropped
+  }
+
   if @dropped.is_empty() { return @take_back() }
   self = Trip.resumed(@job, @dropped)
   true
@@ -94,4 +128,20 @@ pub fn undo_cancels_a_move(trip: Trip, move: Move) -> Bool {
   var later = trip
   if later.play(move) { _ = later.undo() }
   later.scene.ride == trip.scene.ride and later.earlier == trip.earlier
+}
+
+// However often an unfinished ride is restarted, one Undo gives back every move and the position.
+pub fn undo_cancels_restarts(trip: Trip, times: Int) -> Bool {
+  require times >= 1 and not trip.moves.is_empty() and not trip.is_delivered()
+  claim result
+
+  var later = trip
+  _ = later.restart()
+  for _ in 1..times {
+    invariant later.job == trip.job and later.dropped == trip.moves
+
+    _ = later.restart()
+  }
+
+  later.undo() and later.moves == trip.moves and later.scene.ride == trip.scene.ride
 }
