@@ -51,9 +51,7 @@ pub fn read_route(text: Str) -> List<Move>? {
   claim if result is some(route) { route.map(move_letter) == text.bytes }
 
   var route = List<Move>()
-  for i, letter in text.bytes {
-    invariant route.map(move_letter) == text.bytes[..i]
-
+  for letter in text.bytes {
     route.push(try all_moves.first_where(move => move_letter(move) == letter))
   }
 
@@ -64,11 +62,7 @@ pub fn write_route(route: [Move]) -> Text {
   claim read_route(result) == some(route)
 
   var text = ""
-  for i, move in route {
-    invariant text.bytes == route[..i].map(move_letter)
-
-    text.push(move_letter(move))
-  }
+  for move in route { text.push(move_letter(move)) }
 
   text
 }
