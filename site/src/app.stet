@@ -28,6 +28,9 @@ claim never uses kept_rides.save except [game.play, game.take_back, game.rewind,
 claim never uses trip.Trip.play except [game.play, trip.Trip.resumed]
 claim never uses game.play except [commands.press, controls.PadButton, StreetMap]
 
+// Only a move, or a try at one, makes a noise.
+claim never uses sound.play except [game.play]
+
 // Moves are only made again when their round is opened, or a restart is undone.
 claim never uses trip.Trip.resumed except [game.open, game.take_back]
 
