@@ -1,4 +1,5 @@
 // A job is a round as it's offered to the player, with its name and its tip.
+import time
 import ./levels { levels }
 import ./round { Round }
 
@@ -23,11 +24,39 @@ pub fn level_job(number: Int) -> Job {
 pub fn jam_job(number: Int, take round: Round, is_todays: Bool) -> Job {
   Job {
     source: :jam(number),
-    caption: if is_todays { "Today's jam" } else { "Random jam" },
+    caption: if is_todays {
+      "Today's jam"
+    } else if is_date(number) {
+      "Daily jam"
+    } else {
+      "Random jam"
+    },
     name: "Jam {number}",
     tip: "This page's address gives everyone the same jam, so you can send it to a friend.",
     round,
   }
+}
+
+// A day's jam has eight digits, as in 20270109.
+fn is_date(number: Int) -> Bool {
+  10_000_000 <= number <= 99_999_999
+    and time.Date.of(number / 10_000, number / 100 % 100, number % 100) is not none
+}
+
+test is_date {
+  20270109  => true
+  20280229  => true
+  10000101  => true
+  99991231  => true
+  20270229  => false
+  21000229  => false
+  20270431  => false
+  20271301  => false
+  20270001  => false
+  20270100  => false
+  9990101   => false
+  120270109 => false
+  -20270109 => false
 }
 
 pub fn Job.next_level(self) -> Int? {
