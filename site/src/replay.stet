@@ -1,0 +1,42 @@
+// A ride to go over: its moves, and every position that they lead through.
+import ./ride { Ride, one_more_move }
+import ./round { Round }
+import ./scene { Scene }
+import ./traffic { Move }
+
+pub type Replay { pub readonly round: Round, pub readonly moves: List<Move>, scenes: List<Scene> }
+  claim not @moves.is_empty() and @scenes.size == @moves.size + 1
+  // Every position is what the moves before it make of the round's start.
+  claim every i, scene in @scenes { @round.start.after_each(@moves[..i]) == some(scene.ride) }
+
+// It's none if there are no moves, or one is blocked or comes after the ride is over.
+pub fn Replay.of(round: Round, moves: [Move]) -> Replay? {
+  claim (result is none) == (moves.is_empty() or round.start.after_each(moves) is none)
+  claim if result is some(replay) { replay.round == round and replay.moves == moves }
+
+  if moves.is_empty() { return none }
+  var scenes: List<Scene> = [Scene.still(round.start)]
+  for i, move in moves {
+    next = scenes[i].then(try scenes[i].ride.after(move))
+    proof one_more_move(round.start, moves[..i], move)
+    scenes.push(next)
+  }
+
+  Replay { round: copy round, moves: copy moves, scenes }
+}
+
+// Returns the position after this many moves.
+pub fn Replay.ride(self, clock: Int) -> read Ride {
+  require 0 <= clock <= @moves.size
+  claim @round.start.after_each(@moves[..clock]) == some(result)
+
+  @scenes[clock].ride
+}
+
+// Returns that position as it's drawn. A step back to it slides the way that Undo does.
+pub fn Replay.scene(self, clock: Int, came_from: Int) -> Scene {
+  require 0 <= clock <= @moves.size and 0 <= came_from <= @moves.size
+  claim @round.start.after_each(@moves[..clock]) == some(result.ride)
+
+  if came_from == clock + 1 { @scenes[came_from].then(@ride(clock)) } else { @scenes[clock] }
+}
