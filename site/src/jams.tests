@@ -5,7 +5,7 @@ test "an attempt at any jam gives a sound map, or nothing" (number: Int, attempt
   if attempt_jam(number, attempt) is some(round) { expect_sound_map(round.start.traffic.streets) }
 }
 
-fn first_jam(number: Int) -> Round {
+pub fn first_jam(number: Int) -> Round {
   for attempt in 0..500 {
     if attempt_jam(number, attempt) is some(round) { return round }
   }
