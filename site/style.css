@@ -54,6 +54,7 @@ main.planning > :not(.stage), main.planning .commentary { visibility: hidden; }
 .buttons { grid-area: buttons; }
 .key { grid-area: key; }
 .map { position: relative; }
+.reviewed .target { pointer-events: none; }
 .commentary { min-height: 1.5em; margin: 0.7rem 0 0; font-size: 1.1rem; text-align: center; }
 .commentary button { margin: -0.4rem 0 -0.4rem 0.6rem; }
 .tip { grid-area: tip; margin: 0; color: var(--quiet); }

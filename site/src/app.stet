@@ -7,9 +7,11 @@ import ./panels/commentary { Commentary }
 import ./panels/controls { Controls }
 import ./panels/orders { Orders }
 import ./panels/outcome { Outcome }
+import ./panels/review_controls { ReviewControls }
 import ./panels/top_bar { TopBar }
 import ./picture/board { Board }
 import ./picture/legend { Legend }
+import ./review
 import ./scores
 import ./sound { Speaker }
 import ./speaker { WebSpeaker }
@@ -39,19 +41,27 @@ claim never uses trip.Trip.take_back except [game.take_back, game.rewind]
 claim never uses trip.Trip.restart except [game.start_over]
 
 view Page() {
+  live ride = review.scene?.ride else game.ride
+
   <div class="page dark" on.keydown={if not dispatch.is_planning { commands.press(event) }}>
     <TopBar/>
     <main class.planning={dispatch.is_planning}>
-      <Briefing/>
-      <div class="tickets"><Orders ride={game.ride}/></div>
+      <Briefing moves={@ride.clock}/>
+      <div class="tickets"><Orders ride={@ride}/></div>
       <div class="stage">
         <div class="map">
-          <StreetMap/>
-          <Outcome/>
+          if review.scene is some(scene) {
+            <div class="reviewed"><Board scene={scene} hinted={review.better}/></div>
+          } else {
+            <StreetMap/>
+            <Outcome/>
+          }
         </div>
         <Commentary/>
       </div>
-      <div class="buttons"><Controls/></div>
+      <div class="buttons">
+        if review.is_open { <ReviewControls/> } else { <Controls/> }
+      </div>
       <div class="key"><Legend/></div>
     </main>
   </div>

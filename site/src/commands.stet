@@ -1,9 +1,12 @@
 // The keyboard. The same list feeds the keys and the help sheet.
 import widgets/shortcuts { Command }
 import ./game
+import ./review
 import ./traffic { Move }
 
-pub type Action = play(Move) | take_back | start_over | hint
+pub type Action = play(Move) | take_back | start_over | hint | review
+
+type ReviewAction = earlier | later | close
 
 pub const commands: List<Command<Action>> = [
   Command { id: :play(:go(:north)), label: "Ride up", keys: "up" },
@@ -14,6 +17,7 @@ pub const commands: List<Command<Action>> = [
   Command { id: :take_back, label: "Undo", keys: "z" },
   Command { id: :start_over, label: "Restart", keys: "r" },
   Command { id: :hint, label: "Hint", keys: "h" },
+  Command { id: :review, label: "Review", keys: "v" },
 ]
 
 // These work too, but would only clutter the help sheet.
@@ -25,9 +29,17 @@ const aliases: List<Command<Action>> = [
   Command { id: :take_back, label: "Undo", keys: "mod+z" },
 ]
 
+const review_commands: List<Command<ReviewAction>> = [
+  Command { id: :earlier, label: "Earlier", keys: "left" },
+  Command { id: :later, label: "Later", keys: "right" },
+  Command { id: :close, label: "Close", keys: "v" },
+  Command { id: :close, label: "Close", keys: "escape" },
+]
+
 var listener = shortcuts.Listener()
 
 pub fn press(key: KeyEvent) {
+  if review.is_open { return press_in_review(key) }
   action = @listener.press(key, commands + aliases) else return
 
   // A key that's held down a little too long shouldn't use up the clock.
@@ -37,5 +49,17 @@ pub fn press(key: KeyEvent) {
     :take_back => game.take_back()
     :start_over => game.start_over()
     :hint => game.ask_for_hint()
+    :review => review.open_own()
+  }
+}
+
+fn press_in_review(key: KeyEvent) {
+  match @listener.press(key, review_commands) {
+    some(:earlier) => review.step(-1)
+    some(:later) => review.step(1)
+    some(:close) => if not key.repeat { review.close() }
+
+    // The riding keys are still kept from the browser, or Space would press a button.
+    none => _ = @listener.press(key, commands + aliases)
   }
 }

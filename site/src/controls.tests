@@ -108,6 +108,7 @@ test "a pointer on the square at the far edge rides through the tunnel" {
 test "the help names the key for each command" {
   tab = open_tab("/")
   tab.click("How to play")
-  keys = "Ride up ↑ Ride down ↓ Ride left ← Ride right → Wait Space Undo Z Restart R Hint H"
+  keys =
+    "Ride up ↑ Ride down ↓ Ride left ← Ride right → Wait Space Undo Z Restart R Hint H Review V"
   expect tab.texts(css(".help > div"))[0].starts_with(keys)
 }

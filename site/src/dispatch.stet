@@ -5,6 +5,7 @@ import ./game
 import ./jams { attempt_jam }
 import ./job { Job, Source, jam_job, level_job }
 import ./levels { levels }
+import ./review
 import ./scores
 
 // Random jams have five digits, so that they never clash with a day's.
@@ -22,6 +23,7 @@ task follow_address {
   // The first unfinished round changes as the player goes on, so it's written into the address,
   // which starts this task again.
   source = asked_source() else return router.replace("?round={scores.next_level()}")
+  review.close()
   @is_planning = source is :jam(_)
   job = match source {
     :level(number) => level_job(number)
@@ -37,6 +39,7 @@ task catch_up {
   loop {
     await Window.wait_for(["pagehide"])
     await Window.wait_for(["pageshow"])
+    review.close()
     game.open(game.job)
   }
 }
@@ -71,7 +74,10 @@ pub fn random_jam() -> Source { :jam(first_random_jam + Random.below(random_jams
 
 pub fn go_to(source: Source) {
   // The address may be the same as it was, and then nothing else would open the round.
-  if game.job.source == source { game.reopen() }
+  if game.job.source == source {
+    if review.is_open { review.close() } else { game.reopen() }
+  }
+
   match source {
     :level(number) => router.push("?round={number}")
     :jam(number) => router.push("?jam={number}")

@@ -18,7 +18,7 @@ pub type Notice =
   | rewound(moves: Int)
 
 // This many positions take a few milliseconds to search.
-const search_slice = 200
+pub const search_slice = 200
 const route_pace = 600ms
 
 pub var notice: Notice? = none
@@ -31,6 +31,7 @@ pub live job = @trip.job
 pub live scene = @demonstration else @trip.scene
 pub live is_watching = @demonstration is not none
 pub live ride = @scene.ride
+pub live moves_made = @trip.moves
 pub live has_moved = not @trip.moves.is_empty()
 pub live can_undo = @trip.can_undo()
 pub live can_undo_restart = not @trip.dropped.is_empty()
@@ -170,7 +171,7 @@ fn think() -> Answer {
 }
 
 // Advice is about one position, so it's dropped as soon as the player does something else.
-fn interrupt() {
+pub fn interrupt() {
   ask_for_hint.stop()
   rewind.stop()
   show_route.stop()

@@ -1,7 +1,7 @@
 // The page has to be playable in a window of any shape. These tests run in Chromium.
-import test_tabs { BoundingBox, BrowserTab, css, open_blank_tab, open_tab }
+import test_tabs { BoundingBox, BrowserTab, css, open_blank_tab, open_tab, wait }
 import ./levels { levels }
-import ./player { SilentSpeaker, finish_planning, finish_thinking, hint, ride }
+import ./player { SilentSpeaker, finish_planning, finish_thinking, hint, ride, slow_route }
 import ./sound
 
 with test_tabs, sound.Speaker = SilentSpeaker {}
@@ -125,6 +125,20 @@ test "any wide window shows all that a rider needs, with the longest tip or the 
   tab.store(:local, "ride-the-gap.scores", `{"fewest_moves":{"Jam -9223372036854775808":30}}`)
   finish_planning(tab)
   expect_all_in_sight_in_wide_windows(tab)
+}
+
+test "a small map holds either card with its three buttons, and Review is in sight beside it" {
+  set_time_limit(120s)
+  tab = open_on_device("/?round=1", each(false, true))
+  ride(tab, each(slow_route, ".".repeat(15)))
+  wait(2s)
+  for (width, height) in [(320, 568), (640, 360)] {
+    tab.resize(width, height)
+    (map, card) = (tab.bounding_box(css(".board")), tab.bounding_box(css(".outcome")))
+    expect card.width <= map.width and card.height <= map.height
+  }
+
+  expect is_within(tab.bounding_box(css(".tools [aria-label=Review]")), 640, 360)
 }
 
 test "any wide window shows all that a rider needs, with Rewind or the longest line" {

@@ -41,6 +41,12 @@ pub fn hint(tab: BrowserTab) -> Text {
   commentary(tab)
 }
 
+// Opens the review of the player's ride, and lets the judging finish.
+pub fn open_review(tab: BrowserTab) {
+  tab.press("v")
+  finish_thinking(tab)
+}
+
 pub fn rider_at(tab: BrowserTab, x: Int, y: Int) -> Bool {
   tab.attribute(css(".rider"), "transform") == "translate({x * 100} {y * 100})"
 }
@@ -49,6 +55,9 @@ pub fn heading(tab: BrowserTab) -> List<Text> { tab.texts(css(".title hgroup > *
 
 // The first level's route delivers on moves 3, 7 and 12, and the deadlines are 12 moves later.
 pub const first_route = "..>.<<v^<<<v"
+
+// This one delivers in 14, since moves 8 and 11 each cost one.
+pub const slow_route = "..>.<<v.^<.<<v"
 
 // The simulated browser has no Web Audio.
 pub data SilentSpeaker {}

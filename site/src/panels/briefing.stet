@@ -2,14 +2,14 @@
 import ../game
 import ../scores
 
-pub view Briefing() {
+pub view Briefing(moves: Int) {
   <div class="title">
     <hgroup>
       <p>{game.job.caption}</p>
       <h2>{game.job.name}</h2>
     </hgroup>
     <dl class="score">
-      <div><dt>"Moves"</dt><dd>"{game.ride.clock}"</dd></div>
+      <div><dt>"Moves"</dt><dd>"{moves}"</dd></div>
       <div><dt>"Par"</dt><dd>"{game.job.round.par()}"</dd></div>
       if scores.best(game.job.name) is some(best) {
         <div><dt>"Best"</dt><dd>"{best}"</dd></div>

@@ -1,5 +1,7 @@
 // The line under the map, which says what just happened and what the rider could do next.
 import ../game { Notice }
+import ../judge { Verdict }
+import ../review
 import ../ride { Ride }
 import ../traffic { Move }
 import ./orders { dish_name }
@@ -8,8 +10,14 @@ pub view Commentary() {
   <p class="commentary" role="status">
     if game.is_watching {
       "This is the route that set the deadlines. Make any move to stop it."
-    } else if game.is_thinking {
+    } else if game.is_thinking or review.is_judging {
       "Reading the traffic…"
+    } else if review.is_open {
+      if review.verdicts.get(review.clock) is some(verdict) {
+        "{judgment(review.clock + 1, review.moves[review.clock], verdict)}"
+      } else {
+        "End of the ride."
+      }
     } else if game.notice is some(notice) {
       "{explain(notice)}"
       if notice == :hopeless { <RewindButton/> }
@@ -36,6 +44,26 @@ fn explain(notice: Notice) -> Text {
     :hopeless => "No route from here is fast enough."
     :rewound(moves) => "Took back {moves.with_noun("move", "moves")}. You can make it from here."
   }
+}
+
+fn judgment(number: Int, move: Move, verdict: Verdict) -> Text {
+  outcome = match verdict {
+    :free => "lost no time"
+    :costly(moves, _) => "cost {moves.with_noun("move", "moves")}"
+    :losing(_) => "lost the ride"
+    :late => "came too late"
+  }
+
+  advice = verdict.better().map(better => " Better: {instruction(better).lower_ascii()}.") else ""
+  "Move {number} ({move_name(move)}) {outcome}.{advice}"
+}
+
+table move_name(move: Move) -> Str {
+  :wait       => "wait"
+  :go(:north) => "up"
+  :go(:east)  => "right"
+  :go(:south) => "down"
+  :go(:west)  => "left"
 }
 
 table instruction(move: Move) -> Str {

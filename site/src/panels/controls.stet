@@ -2,6 +2,7 @@
 import icons { Icon }
 import widgets/shortcuts { KeyCaps }
 import ../game
+import ../review
 import ../traffic { Move }
 
 pub view Controls() {
@@ -35,6 +36,9 @@ pub view Controls() {
           <Icon name={icons.play}/>
           "Show route"
         }
+      </button>
+      <button aria-label="Review" disabled={not game.has_moved} on.click={review.open_own()}>
+        <Icon name={icons.search}/>"Review"<KeyCaps keys="v"/>
       </button>
     </div>
   </div>

@@ -1,6 +1,7 @@
 // The card that covers the map when a ride is over, or the next one isn't ready.
 import ../dispatch
 import ../game
+import ../review
 import ../round { Stars, stars_for }
 import ./orders { dish_name }
 
@@ -34,6 +35,7 @@ view Delivered() {
     </p>
     <div class="row">
       <button on.click={game.start_over()}>"Ride again"</button>
+      <button on.click={review.open_own()}>"Review"</button>
       if game.job.next_level() is some(number) {
         <button class="primary" autofocus on.click={dispatch.go_to(:level(number))}>
           "Next round"
@@ -56,6 +58,7 @@ view Cold() {
     <p>"Rewind to the last moment when you could still make it, or set off afresh."</p>
     <div class="row">
       <button on.click={game.start_over()}>"Try again"</button>
+      <button on.click={review.open_own()}>"Review"</button>
       <button class="primary" autofocus on.click={game.rewind()}>"Rewind"</button>
     </div>
   </section>

@@ -1,0 +1,20 @@
+// What takes the place of the riding buttons during a review.
+import icons { Icon }
+import ../review
+
+pub view ReviewControls() {
+  <section class="review" aria-label="Review of a ride">
+    <div class="heading">
+      <h3>"Your ride"</h3>
+      <button on.click={review.close()}><Icon name={icons.x}/>"Close"</button>
+    </div>
+    <div class="steps">
+      <button disabled={review.clock == 0} on.click={review.step(-1)}>
+        <Icon name={icons.arrow_left}/>"Earlier"
+      </button>
+      <button disabled={review.clock == review.moves.size} on.click={review.step(1)}>
+        "Later"<Icon name={icons.arrow_right}/>
+      </button>
+    </div>
+  </section>
+}
