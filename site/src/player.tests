@@ -47,6 +47,11 @@ pub fn open_review(tab: BrowserTab) {
   finish_thinking(tab)
 }
 
+// Returns the sign on each mark of a review's strip.
+pub fn marks(tab: BrowserTab) -> Text { tab.texts(css(".mark b")).join(" ") }
+
+pub fn tap_mark(tab: BrowserTab, number: Int) { tab.click(css(".mark:nth-child({number})")) }
+
 pub fn rider_at(tab: BrowserTab, x: Int, y: Int) -> Bool {
   tab.attribute(css(".rider"), "transform") == "translate({x * 100} {y * 100})"
 }

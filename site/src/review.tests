@@ -1,7 +1,7 @@
 import test_tabs { css, open_tab, role, wait }
 import ./player {
-  SilentSpeaker, choose_round, commentary, dues, finish_thinking, heading, hint, open_review, ride,
-  rider_at, score, slow_route,
+  SilentSpeaker, choose_round, commentary, dues, finish_thinking, heading, hint, marks, open_review,
+  ride, rider_at, score, slow_route, tap_mark,
 }
 import ./screen { drawn_in }
 import ./model { Cell }
@@ -14,13 +14,15 @@ test "a delivered ride's review opens at its first slip, steps to the end, and g
   ride(tab, slow_route)
   tab.click(css(".outcome button", text: "Review"))
   finish_thinking(tab)
+  expect marks(tab) == "✓ ✓ ✓ ✓ ✓ ✓ ✓ +1 ✓ ✓ +1 ✓ ✓ ✓"
+  expect tab.texts(css(".mark.costly small")) == ["8", "11"]
   expect score(tab)[0] == "7" and rider_at(tab, 6, 6) and dues(tab)[2] == "17 moves left"
   expect commentary(tab) == "Move 8 (wait) cost 1 move. Better: ride up."
   expect tab.count(css(drawn_in(".target.hinted", Cell { x: 6, y: 5 }))) == 1
   tab.press("right")
   expect commentary(tab) == "Move 9 (up) lost no time." and tab.count(css(".hinted")) == 0
-  ride(tab, ">>")
-  expect score(tab)[0] == "10"
+  tap_mark(tab, 11)
+  expect score(tab)[0] == "10" and tab.name_of(css(".mark[aria-current]")) == commentary(tab)
   expect commentary(tab) == "Move 11 (wait) cost 1 move. Better: ride left."
   ride(tab, ">>>>>")
   expect score(tab)[0] == "14" and commentary(tab) == "End of the ride."
@@ -36,7 +38,9 @@ test "a cold ride's review opens at the move that lost it, and the riding keys d
   expect tab.is_disabled("Review") and tab.screen() == start
   ride(tab, ".".repeat(11))
   open_review(tab)
-  expect score(tab)[0] == "2"
+  expect score(tab)[0] == "2" and marks(tab) == "✓ ✓ × – – – – – – – –"
+  expect tab.count(css(".mark.free")) == 2 and tab.count(css(".mark.losing")) == 1
+  expect tab.count(css(".mark.late")) == 8
   expect commentary(tab) == "Move 3 (wait) lost the ride. Better: ride left."
   tab.press("right")
   expect commentary(tab) == "Move 4 (wait) came too late."
@@ -148,6 +152,17 @@ test "a review that's being judged can be stepped through, and then doesn't jump
   expect score(tab)[0] == after
 }
 
+test "a mark can be tapped before it's judged, and the review then stays there" {
+  number = each(1, 5)
+  tab = open_tab("/?round=1")
+  ride(tab, slow_route)
+  tab.press("v")
+  tap_mark(tab, number)
+  expect marks(tab) == ["?"; 14].join(" ")
+  finish_thinking(tab)
+  expect score(tab)[0] == "{number - 1}"
+}
+
 test "a review that's left while it's being judged has nothing more to say" {
   tab = open_tab("/?round=1")
   ride(tab, "..>.<<v.")
@@ -173,7 +188,8 @@ test "a review stops the route, and is of the player's own ride" {
   wait(each(0s, 4s))
   open_review(tab)
   wait(2s)
-  expect score(tab)[0] == "0" and commentary(tab) == "Move 1 (wait) lost no time."
+  expect score(tab)[0] == "0" and marks(tab) == "✓ ✓ ✓"
+  expect commentary(tab) == "Move 1 (wait) lost no time."
   tab.press("v")
   expect score(tab)[0] == "3" and tab.is_visible("Show route")
   tab.click("Undo")

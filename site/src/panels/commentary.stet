@@ -46,7 +46,7 @@ fn explain(notice: Notice) -> Text {
   }
 }
 
-fn judgment(number: Int, move: Move, verdict: Verdict) -> Text {
+pub fn judgment(number: Int, move: Move, verdict: Verdict) -> Text {
   outcome = match verdict {
     :free => "lost no time"
     :costly(moves, _) => "cost {moves.with_noun("move", "moves")}"

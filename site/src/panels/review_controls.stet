@@ -1,6 +1,7 @@
 // What takes the place of the riding buttons during a review.
 import icons { Icon }
 import ../review
+import ./strip { Strip }
 
 pub view ReviewControls() {
   <section class="review" aria-label="Review of a ride">
@@ -16,5 +17,6 @@ pub view ReviewControls() {
         "Later"<Icon name={icons.arrow_right}/>
       </button>
     </div>
+    <Strip/>
   </section>
 }
