@@ -51,7 +51,7 @@ view Page() {
       <div class="stage">
         <div class="map">
           if review.scene is some(scene) {
-            <div class="reviewed"><Board scene={scene} hinted={review.better}/></div>
+            <div class="reviewed"><Board scene={scene} hinted={review.better} path={review.path}/></div>
           } else {
             <StreetMap/>
             <Outcome/>

@@ -2,6 +2,7 @@
 import ./ride { Ride, one_more_move }
 import ./round { Round }
 import ./scene { Scene }
+import ./streets { Heading, Spot }
 import ./traffic { Move }
 
 pub type Replay { pub readonly round: Round, pub readonly moves: List<Move>, scenes: List<Scene> }
@@ -31,6 +32,18 @@ pub fn Replay.ride(self, clock: Int) -> read Ride {
   claim @round.start.after_each(@moves[..clock]) == some(result)
 
   @scenes[clock].ride
+}
+
+// Lists the square and the way of each move before that position, apart from the waits.
+pub fn Replay.path(self, clock: Int) -> List<(Spot, Heading)> {
+  require 0 <= clock <= @moves.size
+
+  var path = List<(Spot, Heading)>()
+  for i, move in @moves[..clock] {
+    if move is :go(heading) { path.push((@ride(i).traffic.rider, heading)) }
+  }
+
+  path
 }
 
 // Returns that position as it's drawn. A step back to it slides the way that Undo does.

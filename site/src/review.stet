@@ -3,6 +3,7 @@ import ./game
 import ./judge { Judge, Verdict, before_first_slip }
 import ./replay { Replay }
 import ./scene { Scene }
+import ./streets { Heading, Spot }
 import ./traffic { Move }
 
 // Positions are given by the moves before them. `chosen` is the one that the player stepped to.
@@ -23,6 +24,7 @@ pub live verdicts: List<Verdict> = @current?.verdicts else []
 pub live is_judging = @is_open and @verdicts.is_empty()
 pub live clock = @current?.clock() else 0
 pub live scene: Scene? = @current.map(it => it.replay.scene(it.clock(), it.came_from))
+pub live path: List<(Spot, Heading)> = @current?.replay.path(@clock) else []
 pub live better: Move? = @verdicts.get(@clock)?.better()
 
 pub fn open_own() {

@@ -75,6 +75,28 @@ test "a tap on the map does nothing in a review, though it rides before and afte
   expect score(tab)[0] == "2"
 }
 
+test "the path has just the moves so far, and is split at a tunnel" {
+  tab = open_tab("/?round=9")
+  ride(tab, ">v...v.v>")
+  expect tab.count(css(".trail")) == 0
+  open_review(tab)
+
+  // Each move is drawn from both of its ends. The fourth leaves by the bottom, for the top.
+  strokes = [
+    "M100 600l100 0M200 600l-100 0",
+    "M200 600l0 100M200 700l0 -100",
+    "M200 700l0 100M200 800l0 -100",
+    "M200 800l0 100M200 0l0 -100",
+  ]
+  for (number, drawn) in [(9, 4), (8, 3), (6, 2), (3, 2), (2, 1)] {
+    tap_mark(tab, number)
+    expect tab.attribute(css(".trail"), "d") == strokes[..drawn].join("")
+  }
+
+  tab.press(each("left", "v"))
+  expect tab.count(css(".trail")) == 0
+}
+
 test "Earlier and Later step by one move, and a held arrow goes on stepping" {
   tab = open_tab("/?round=1")
   ride(tab, "..>")

@@ -1,14 +1,15 @@
 // The whole picture of a ride.
 import ../scene { Scene }
+import ../streets { Heading, Spot }
 import ../traffic { Move }
 import ./buildings { Buildings }
 import ./dishes { Doorway }
 import ./pieces { Pieces }
 import ./placing { margin, square }
-import ./roads { Roads, Tunnels }
+import ./roads { Roads, Trail, Tunnels }
 import ./targets { Targets }
 
-pub view Board(scene: Scene, hinted: Move?, on.move: Move) {
+pub view Board(scene: Scene, hinted: Move?, path: [(Spot, Heading)] = [], on.move: Move) {
   live ride = scene.ride
   live streets = @ride.traffic.streets
   live edge = -square / 2 - margin
@@ -35,6 +36,7 @@ pub view Board(scene: Scene, hinted: Move?, on.move: Move) {
         <Doorway streets={@streets} spot={spot} order={@ride.order(dish)} clock={@ride.clock}/>
       }
     }
+    if not path.is_empty() { <Trail streets={@streets} path={path}/> }
     <Pieces traffic={@ride.traffic} before={scene.before.traffic} rider_heading={scene.facing}/>
     <Tunnels streets={@streets}/>
     if @ride.status() == :riding {

@@ -48,6 +48,11 @@ pub view PriorityMark() {
   <path class="carpet-arrow" d="M-24 0h44m-15 -16l16 16l-16 16"/>
 }
 
+// The rider's path is wider than a taxi, so it shows under those that have since rolled onto it.
+pub view Trail(streets: Streets, path: [(Spot, Heading)]) {
+  <path class="trail" d={trace(streets, path)}/>
+}
+
 // These are drawn over the taxis, which drive into one and come out of the one opposite.
 pub view Tunnels(streets: Streets) {
   for (spot, heading) in road_links(streets) key (spot, heading) {
