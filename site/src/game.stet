@@ -94,6 +94,11 @@ pub fn take_back() {
   if @trip.undo() { kept_rides.save(@trip) }
 }
 
+pub fn take_back_to(clock: Size) {
+  interrupt()
+  if @trip.take_back_to(clock) { kept_rides.save(@trip) }
+}
+
 pub fn start_over() {
   interrupt()
   if @trip.restart() { kept_rides.save(@trip) }

@@ -39,6 +39,11 @@ pub fn close() {
   @current = none
 }
 
+pub fn ride_from_here() {
+  if @is_open { game.take_back_to(@clock) }
+  close()
+}
+
 // Shows the position after this many moves, if the ride has one.
 pub fn show(next: Int) {
   if edit @current is some(review) and 0 <= next <= review.replay.moves.size {

@@ -240,3 +240,45 @@ test "a review stops a hint, whether it's ready or not" {
   tab.press("v")
   expect tab.screen() == before
 }
+
+test "Ride from here takes back the later moves for good, and leaves the score" {
+  tab = open_tab("/?round=1")
+  ride(tab, slow_route)
+  open_review(tab)
+  tab.click("Ride from here")
+  expect score(tab) == ["7", "12", "14"] and not tab.is_visible("Your ride")
+  expect tab.count(css(".outcome")) == 0 and Speaker.play.calls.size == 14
+  tab.reload()
+  expect score(tab) == ["7", "12", "14"]
+  ride(tab, "^<<<v")
+  expect score(tab) == ["12", "12", "12"]
+  open_review(tab)
+  expect score(tab)[0] == "0" and commentary(tab) == "Move 1 (wait) lost no time."
+  before = tab.screen()
+  tab.press("left")
+  expect tab.screen() == before
+}
+
+test "Ride from here leaves just what that many Undos would, even before the judging is done" {
+  kept = each(0, 3, 13, 14)
+  (tab, other) = (open_tab("/?round=1"), open_tab("/?round=1", browser: "other"))
+  ride(other, slow_route)
+  for _ in kept..14 { other.press("z") }
+  ride(tab, slow_route)
+  tab.press("v")
+  ride(tab, ">".repeat(kept))
+  tab.click("Ride from here")
+  wait(5s)
+  key = "ride-the-gap.moves.round-1"
+  expect tab.screen() == other.screen() and tab.stored(:local, key) == other.stored(:local, key)
+}
+
+test "a review that takes nothing back leaves another tab's later ride kept" {
+  (first, second) = (open_tab("/?round=1"), open_tab("/?round=1"))
+  ride(first, "..>")
+  open_review(first)
+  ride(second, "<")
+  ride(first, ">>>")
+  first.click(each("Close", "Ride from here"))
+  expect score(first)[0] == "3" and score(open_tab("/?round=1"))[0] == "1"
+}

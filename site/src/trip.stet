@@ -121,6 +121,16 @@ pub fn Trip.take_back(edit self) -> Bool {
   true
 }
 
+// Takes back every move after this many. Returns false if there was none.
+pub fn Trip.take_back_to(edit self, clock: Size) -> Bool {
+  claim result == (old @moves.size > clock)
+  claim @job == old @job and @moves == (old @moves)[..min(clock, old @moves.size)]
+
+  has_later_moves = @moves.size > clock
+  while @moves.size > clock { _ = @take_back() }
+  has_later_moves
+}
+
 // A move and then Undo give back the very position that the move was made from.
 pub fn undo_cancels_a_move(trip: Trip, move: Move) -> Bool {
   claim result

@@ -16,6 +16,7 @@ pub view ReviewControls() {
       <button disabled={review.clock == review.moves.size} on.click={review.step(1)}>
         "Later"<Icon name={icons.arrow_right}/>
       </button>
+      <button class="resume" on.click={review.ride_from_here()}>"Ride from here"</button>
     </div>
     <Strip/>
   </section>
