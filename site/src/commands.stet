@@ -1,5 +1,6 @@
 // The keyboard. The same list feeds the keys and the help sheet.
 import widgets/shortcuts { Command }
+import ./dispatch
 import ./game
 import ./review
 import ./traffic { Move }
@@ -57,7 +58,7 @@ fn press_in_review(key: KeyEvent) {
   match @listener.press(key, review_commands) {
     some(:earlier) => review.step(-1)
     some(:later) => review.step(1)
-    some(:close) => if not key.repeat { review.close() }
+    some(:close) => if not key.repeat { dispatch.leave_review() }
 
     // The riding keys are still kept from the browser, or Space would press a button.
     none => _ = @listener.press(key, commands + aliases)

@@ -1,4 +1,5 @@
-// Opens the round that the address asks for, so that links, Back and a reload all work.
+// Opens the round that the address asks for, and any ride that it shares, so that links, Back and a
+// reload all work.
 import locale
 import router
 import ./game
@@ -15,15 +16,27 @@ const random_jams = 90_000
 // Making up a jam takes a moment.
 pub var is_planning = false
 
+var opened: Source? = none
+
 task follow_address {
-  // Opening a round replaces this tab's ride with the kept one, so nothing else in the address may
-  // start this again.
-  restart on asked_source()
+  // This closes any review, so nothing else in the address may start it again.
+  restart on asked_source(), router.query("ride")
 
   // The first unfinished round changes as the player goes on, so it's written into the address,
   // which starts this task again.
   source = asked_source() else return router.replace("?round={scores.next_level()}")
   review.close()
+
+  // Opening a round replaces this tab's ride with the kept one, which a link alone mustn't do.
+  if source != @opened { await open_round(source) }
+  if router.query("ride") is some(letters) and not review.open_shared(letters) {
+    game.refuse_link()
+    router.replace(address_of(source))
+  }
+}
+
+fn open_round(source: Source) {
+  @opened = none
   @is_planning = source is :jam(_)
   job = match source {
     :level(number) => level_job(number)
@@ -31,6 +44,7 @@ task follow_address {
   }
 
   game.open(job)
+  @opened = source
   @is_planning = false
 }
 
@@ -39,7 +53,7 @@ task catch_up {
   loop {
     await Window.wait_for(["pagehide"])
     await Window.wait_for(["pageshow"])
-    review.close()
+    if not review.is_shared { review.close() }
     game.open(game.job)
   }
 }
@@ -78,8 +92,17 @@ pub fn go_to(source: Source) {
     if review.is_open { review.close() } else { game.reopen() }
   }
 
+  router.push(address_of(source))
+}
+
+pub fn leave_review() {
+  if review.is_shared { router.replace(address_of(game.job.source)) }
+  review.close()
+}
+
+fn address_of(source: Source) -> Href {
   match source {
-    :level(number) => router.push("?round={number}")
-    :jam(number) => router.push("?jam={number}")
+    :level(number) => "?round={number}"
+    :jam(number) => "?jam={number}"
   }
 }

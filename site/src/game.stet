@@ -16,6 +16,7 @@ pub type Notice =
   | hint(move: Move, finish: Int)
   | hopeless
   | rewound(moves: Int)
+  | bad_link
 
 // This many positions take a few milliseconds to search.
 pub const search_slice = 200
@@ -51,6 +52,11 @@ pub fn open(take next: Job) {
 // For when the open round is chosen again. This tab's ride stands, whatever another has saved.
 pub fn reopen() {
   if @trip.is_delivered() { open(@job) } else if @is_watching { interrupt() }
+}
+
+pub fn refuse_link() {
+  interrupt()
+  @notice = :bad_link
 }
 
 // While the route is being shown, a move only stops it, since it wasn't meant for the player's

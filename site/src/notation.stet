@@ -4,7 +4,7 @@
 // for a doorway, an arrow for a lane, or N, E, S or W for a crossing where that heading has
 // priority. The second is who's there: @ for the rider, an arrow for a taxi, and otherwise . or #.
 //
-// A route has an arrow for each move, and a . for each wait.
+// A route has an arrow for each move, and a . for each wait. A link spells those with letters.
 import ./streets { Dish, Ground, Heading, Spot, Streets }
 import ./traffic { Move, Taxi, Traffic, all_moves }
 
@@ -67,6 +67,18 @@ pub fn write_route(route: [Move]) -> Text {
   text
 }
 
+pub fn read_linked_route(text: Str) -> List<Move>? {
+  claim (result is not none) == every letter in text.bytes { "udlrw".bytes.has(letter) }
+  claim if result is some(route) { route.map(link_letter) == text.bytes }
+
+  var route = List<Move>()
+  for letter in text.bytes {
+    route.push(try all_moves.first_where(move => link_letter(move) == letter))
+  }
+
+  route
+}
+
 pub fn write_traffic(traffic: Traffic) -> Text {
   squares = traffic.streets.spots().map(spot => write_square(traffic, spot))
   squares.chunks(traffic.streets.width).map(row => row.join(" ")).join("\n")
@@ -94,4 +106,12 @@ fn ground_letter(ground: Ground) -> u8 {
 
 fn move_letter(move: Move) -> u8 {
   if move is :go(heading) { arrows[Int(heading)] } else { '.' }
+}
+
+table link_letter(move: Move) -> u8 {
+  :wait       => 'w'
+  :go(:north) => 'u'
+  :go(:east)  => 'r'
+  :go(:south) => 'd'
+  :go(:west)  => 'l'
 }

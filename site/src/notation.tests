@@ -26,3 +26,6 @@ expect read_route("^x") is none
 test "a route is read as it was written" (route: List<Move>) {
   expect read_route(write_route(route)) == some(route)
 }
+
+expect read_linked_route("udlrw") == read_route("^v<>.")
+expect read_linked_route("wU") is none and read_linked_route("w.") is none

@@ -1,6 +1,7 @@
 // The review that's open, if any. It goes over a copy of a ride, while the player's own waits.
 import ./game
 import ./judge { Judge, Verdict, before_first_slip }
+import ./notation
 import ./replay { Replay }
 import ./scene { Scene }
 import ./streets { Heading, Spot }
@@ -9,6 +10,7 @@ import ./traffic { Move }
 // Positions are given by the moves before them. `chosen` is the one that the player stepped to.
 data Review {
   replay: Replay,
+  is_shared: Bool,
   verdicts: List<Verdict>? = none,
   chosen: Int? = none,
   came_from: Int = 0,
@@ -19,6 +21,7 @@ fn Review.clock(self) -> Int { @chosen else before_first_slip(@verdicts else [])
 var current: Review? = none
 
 pub live is_open = @current is not none
+pub live is_shared = @current?.is_shared == true
 pub live moves: List<Move> = @current?.replay.moves else []
 pub live verdicts: List<Verdict> = @current?.verdicts else []
 pub live is_judging = @is_open and @verdicts.is_empty()
@@ -27,11 +30,20 @@ pub live scene: Scene? = @current.map(it => it.replay.scene(it.clock(), it.came_
 pub live path: List<(Spot, Heading)> = @current?.replay.path(@clock) else []
 pub live better: Move? = @verdicts.get(@clock)?.better()
 
-pub fn open_own() {
-  replay = Replay.of(game.job.round, game.moves_made) else return
+pub fn open_own() { _ = open(game.moves_made, is_shared: false) }
+
+// Returns false if a link's moves aren't a ride on the open round.
+pub fn open_shared(letters: Str) -> Bool {
+  route = notation.read_linked_route(letters) else return false
+  open(route, is_shared: true)
+}
+
+fn open(route: [Move], is_shared: Bool) -> Bool {
+  replay = Replay.of(game.job.round, route) else return false
   game.interrupt()
-  @current = Review { replay }
+  @current = Review { replay, is_shared }
   judge_moves(replay)
+  true
 }
 
 pub fn close() {
@@ -40,7 +52,8 @@ pub fn close() {
 }
 
 pub fn ride_from_here() {
-  if @is_open { game.take_back_to(@clock) }
+  if not @is_open or @is_shared { return }
+  game.take_back_to(@clock)
   close()
 }
 

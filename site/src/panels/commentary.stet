@@ -43,6 +43,7 @@ fn explain(notice: Notice) -> Text {
     :hint(move, finish) => "{instruction(move)}. You can finish on move {finish}."
     :hopeless => "No route from here is fast enough."
     :rewound(moves) => "Took back {moves.with_noun("move", "moves")}. You can make it from here."
+    :bad_link => "That link's ride can't be ridden here."
   }
 }
 
