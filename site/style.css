@@ -72,6 +72,10 @@ dialog { width: 44rem; border: 0; border-radius: 18px; background: var(--panel);
 dialog > header { display: flex; align-items: center; justify-content: space-between; }
 dialog > header h2 { margin: 0; }
 
+/* A toast fits in the header, so that it covers nothing of a review. */
+.toasts { --toasts-inset: 0 auto auto 0.6rem; width: 11.5rem; margin: 0; padding: 0.15rem 0; }
+.toast { min-height: 0; padding-block: 0.2rem; background: var(--panel-lit); }
+
 @media (width < 800px), (height < 600px) {
   .page { max-width: 36rem; padding: 0 0.6rem 1rem; }
   .page > header { height: 3.3rem; }

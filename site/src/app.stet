@@ -1,3 +1,4 @@
+import widgets/toasts
 import ./commands
 import ./dispatch
 import ./game
@@ -66,6 +67,7 @@ view Page() {
       </div>
       <div class="key"><Legend/></div>
     </main>
+    <toasts.ToastList/>
   </div>
 }
 

@@ -1,11 +1,13 @@
 // Opens the round that the address asks for, and any ride that it shares, so that links, Back and a
 // reload all work.
+import browser
 import locale
 import router
 import ./game
 import ./jams { attempt_jam }
 import ./job { Job, Source, jam_job, level_job }
 import ./levels { levels }
+import ./notation
 import ./review
 import ./scores
 
@@ -98,6 +100,12 @@ pub fn go_to(source: Source) {
 pub fn leave_review() {
   if review.is_shared { router.replace(address_of(game.job.source)) }
   review.close()
+}
+
+// Returns the whole address of the ride that's being reviewed.
+pub fn link_to_review() -> Text {
+  page = window.origin + window.location.pathname
+  "{page}{address_of(game.job.source)}&ride={notation.write_linked_route(review.moves)}"
 }
 
 fn address_of(source: Source) -> Href {

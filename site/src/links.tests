@@ -1,4 +1,4 @@
-// Sending a ride to a friend.
+// Sending a ride to a friend. test/copy.mjs tries a browser that refuses to copy the link.
 import test_tabs { BrowserTab, css, open_tab, wait }
 import ./player {
   SilentSpeaker, choose_round, commentary, finish_planning, finish_thinking, first_route, heading,
@@ -119,4 +119,24 @@ test "leaving while a link's jam is being planned drops its ride too" {
 test "a link that names no round opens the first unfinished one, without its ride" {
   tab = open_tab(each("/?ride=ww", "/?round=13&ride=ww"))
   expect tab.address() == "/?round=1" and score(tab)[0] == "0" and tab.is_visible("Show route")
+}
+
+test "Copy link copies the round's whole address with every move, and says so" {
+  tab = open_tab(each("/?round=2", "/?from=chat&round=02#top"))
+  ride(tab, "vv>.v.^^.>.<..<..<<^")
+  tab.press("v")
+  expect not tab.is_visible("Link copied.")
+  tab.click("Copy link")
+  expect tab.is_visible("Link copied.") and tab.count(css("dialog")) == 0
+  copied = tab.copied() else panic("nothing was copied")
+  site = copied.strip_suffix(link) else panic("it copied {copied}")
+  expect site.starts_with("http") and site.split('/').list().size == 3
+}
+
+test "a jam's link names its number, and a shared ride can be passed on" {
+  set_time_limit(120s)
+  tab = open_tab("/")
+  follow(tab, "/?jam=20270109&ride=wwwwr")
+  tab.click("Copy link")
+  expect tab.copied()?.ends_with("/?jam=20270109&ride=wwwwr") == true
 }

@@ -79,6 +79,15 @@ pub fn read_linked_route(text: Str) -> List<Move>? {
   route
 }
 
+pub fn write_linked_route(route: [Move]) -> Text {
+  claim read_linked_route(result) == some(route)
+
+  var text = ""
+  for move in route { text.push(link_letter(move)) }
+
+  text
+}
+
 pub fn write_traffic(traffic: Traffic) -> Text {
   squares = traffic.streets.spots().map(spot => write_square(traffic, spot))
   squares.chunks(traffic.streets.width).map(row => row.join(" ")).join("\n")

@@ -29,3 +29,7 @@ test "a route is read as it was written" (route: List<Move>) {
 
 expect read_linked_route("udlrw") == read_route("^v<>.")
 expect read_linked_route("wU") is none and read_linked_route("w.") is none
+
+test "a link's route is read as it was written" (route: List<Move>) {
+  expect read_linked_route(write_linked_route(route)) == some(route)
+}

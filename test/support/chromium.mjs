@@ -94,28 +94,45 @@ async function openTab(sendToBrowser, origin) {
     return result.value;
   }
 
-  // Waits for the page to have this address and this count of moves.
-  async function expectShown(address, moves) {
-    const read = () => `${location.search}: ${document.querySelector(".score dd")?.textContent}`;
+  // Waits for a function in the page to give this result.
+  async function expectSoon(read, expected) {
     let shown;
     for (let tries = 0; tries < 200; tries++) {
       // The call fails while one page is giving way to another.
       shown = await run(read).catch((error) => error.message);
-      if (shown === `${address}: ${moves}`) return;
+      if (shown === expected) return;
       await sleep(100);
     }
-    throw new Error(`Expected ${address}: ${moves} moves, but found ${shown}.`);
+    throw new Error(`Expected ${expected}, but found ${shown}.`);
+  }
+
+  // Waits for the page to have this address and this count of moves.
+  function expectShown(address, moves) {
+    const read = () => `${location.search}: ${document.querySelector(".score dd")?.textContent}`;
+    return expectSoon(read, `${address}: ${moves}`);
+  }
+
+  async function press(key) {
+    for (const type of ["keyDown", "keyUp"]) await send("Input.dispatchKeyEvent", { type, key });
   }
 
   // Presses the key for each move, in the notation of notation.stet.
   async function ride(route) {
-    for (const move of route) {
-      for (const type of ["keyDown", "keyUp"]) {
-        await send("Input.dispatchKeyEvent", { type, key: keys[move] });
-      }
+    for (const move of route) await press(keys[move]);
+  }
+
+  // Clicks the button that says this, with the mouse.
+  async function click(label) {
+    const [x, y] = await run((text) => {
+      const buttons = [...document.querySelectorAll("button")];
+      const box = buttons.find((button) => button.textContent === text).getBoundingClientRect();
+      return [box.x + box.width / 2, box.y + box.height / 2];
+    }, label);
+    for (const type of ["mousePressed", "mouseReleased"]) {
+      await send("Input.dispatchMouseEvent", { type, x, y, button: "left", clickCount: 1 });
     }
   }
 
   const visit = (address) => send("Page.navigate", { url: `${origin}/${address}` });
-  return { send, run, visit, expectShown, ride };
+  return { origin, send, run, visit, expectSoon, expectShown, press, ride, click };
 }

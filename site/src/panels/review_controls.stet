@@ -2,12 +2,14 @@
 import icons { Icon }
 import ../dispatch
 import ../review
+import ./copy_link { CopyLink }
 import ./strip { Strip }
 
 pub view ReviewControls() {
   <section class="review" aria-label="Review of a ride">
     <div class="heading">
       <h3>if review.is_shared { "Shared ride" } else { "Your ride" }</h3>
+      <CopyLink/>
       <button on.click={dispatch.leave_review()}><Icon name={icons.x}/>"Close"</button>
     </div>
     <div class="steps">
