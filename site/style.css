@@ -73,8 +73,8 @@ dialog > header { display: flex; align-items: center; justify-content: space-bet
 dialog > header h2 { margin: 0; }
 
 /* A toast fits in the header, so that it covers nothing of a review. */
-.toasts { --toasts-inset: 0 auto auto 0.6rem; width: 11.5rem; margin: 0; padding: 0.15rem 0; }
-.toast { min-height: 0; padding-block: 0.2rem; background: var(--panel-lit); }
+.toasts { --toasts-inset: 0 auto auto 0.6rem; width: 10rem; margin: 0; padding: 0.3rem 0; }
+.toast { margin: 0; padding-block: 0.2rem; background: var(--panel-lit); }
 
 @media (width < 800px), (height < 600px) {
   .page { max-width: 36rem; padding: 0 0.6rem 1rem; }
@@ -107,6 +107,7 @@ dialog > header h2 { margin: 0; }
 
 @media (width < 360px) {
   .page > header { gap: 0; }
+  .page > header button { padding-inline: 0.5rem; }
   h1 { font-size: 1.05rem; }
 }
 

@@ -1,7 +1,10 @@
 // The page has to be playable in a window of any shape. These tests run in Chromium.
 import test_tabs { BoundingBox, BrowserTab, css, open_blank_tab, open_tab, wait }
 import ./levels { levels }
-import ./player { SilentSpeaker, finish_planning, finish_thinking, hint, ride, slow_route }
+import ./player {
+  SilentSpeaker, commentary, finish_planning, finish_thinking, hint, open_review, ride, score,
+  slow_route,
+}
 import ./sound
 
 with test_tabs, sound.Speaker = SilentSpeaker {}
@@ -101,13 +104,21 @@ test "a phone on its side shows the map, its line, the moves and the buttons wit
 }
 
 // The sizes include both sides of each change of layout, and windows that are all but square.
-fn expect_all_in_sight_in_wide_windows(tab: BrowserTab) {
-  for height in [360, 480, 599, 600, 798, 1080] {
+fn wide_windows() -> List<(Int, Int)> {
+  var sizes = List<(Int, Int)>()
+  for height in [360, 480, 599, 600, 699, 700, 798, 1080] {
     for width in [height + 1, 640, 799, 800, 1024, 2560] {
-      if width < 640 or width <= height { continue }
-      expect_all_in_sight(tab, width, height)
-      expect not tab.overflows_horizontally(css("html, .ticket, .tools"))
+      if width >= 640 and width > height { sizes.push((width, height)) }
     }
+  }
+
+  sizes
+}
+
+fn expect_all_in_sight_in_wide_windows(tab: BrowserTab) {
+  for (width, height) in wide_windows() {
+    expect_all_in_sight(tab, width, height)
+    expect not tab.overflows_horizontally(css("html, .ticket, .tools"))
   }
 }
 
@@ -151,6 +162,46 @@ test "any wide window shows all that a rider needs, with Rewind or the longest l
   tab.click("Show route")
   expect_all_in_sight_in_wide_windows(tab)
   expect tab.is_visible("Stop")
+}
+
+// The map, the line, Moves, each mark and the review's five buttons are in sight, and apart.
+fn expect_review_in_sight(tab: BrowserTab, marks: Int, width: Int, height: Int) {
+  tab.resize(width, height)
+  boxes = tab.bounding_boxes(css(".board, .commentary, .score div:first-child, .review button"))
+  expect boxes.size == 3 + marks + 5
+  for i, box in boxes {
+    expect is_within(box, width, height) and not boxes[..i].any(other => other.overlaps(box))
+  }
+
+  expect not tab.overflows_horizontally(css("html, .review, .review button"))
+}
+
+test "a review fits a phone either way up, even while it confirms a copy" {
+  set_time_limit(120s)
+  tab = open_on_device("/?round=12", each(false, true))
+  ride(tab, "..<v...>vvv>>^v<<<...>>>>v>.vv><<<v")
+  open_review(tab)
+  expect score(tab)[0] == "27"
+  expect commentary(tab) == "Move 28 (wait) cost 1 move. Better: ride down."
+  tab.click("Copy link")
+  wait(1s)
+  for (width, height) in [(640, 360), (844, 390), (1280, 800), (390, 800), (320, 700)] {
+    expect_review_in_sight(tab, 35, width, height)
+    toast = tab.bounding_box(css(".toast"))
+    expect not tab.bounding_boxes(css(".board, .title")).any(box => box.overlaps(toast))
+  }
+}
+
+// Round 12's strip has the most rows. The others have the longest tips, and round 1 the widest map.
+test "any wide window shows the whole review of a round's longest ride" {
+  set_time_limit(120s)
+  (number, has_touch) = each((12, false), (12, true), (1, true), (3, true))
+  level = levels[number - 1]
+  longest = level.route[..level.route.size - 1] + ".".repeat(level.slack + 1)
+  tab = open_on_device("/?round={number}", has_touch)
+  ride(tab, longest)
+  open_review(tab)
+  for (width, height) in wide_windows() { expect_review_in_sight(tab, longest.size, width, height) }
 }
 
 type Level = Int where 1 <= it <= 12

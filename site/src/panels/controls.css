@@ -30,10 +30,10 @@
 .tools button:enabled:hover { background: var(--panel-lit); }
 .tools :global(kbd.shortcut) { margin-inline-start: auto; }
 
-/* Five buttons of a touch screen's usual height wouldn't fit beside the map of a phone on its side. */
-@media (width < 800px), (height < 600px) {
+/* Five buttons of a touch screen's usual height would push the pad out of a short window. */
+@media (width < 800px), (height < 700px) {
   .tools { gap: 0.25rem; }
-  .tools button { min-height: 2.3rem; padding-block: 0; }
+  .tools button { min-height: 2.2rem; padding-block: 0; }
 }
 
 @media (hover: none) {

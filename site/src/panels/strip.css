@@ -1,5 +1,5 @@
-/* The longest ride has 41 moves, which take four rows beside the smallest map. */
-.strip { display: grid; grid-template-columns: repeat(auto-fill, minmax(1.5rem, 1fr)); gap: 2px; }
+/* No ride has more than 41 moves, so there are at most four rows. */
+.strip { display: grid; grid-template-columns: repeat(12, minmax(0, 1fr)); gap: 2px; }
 
 .mark {
   display: grid;
@@ -27,6 +27,6 @@
 .losing b { scale: 1.4; }
 .late { border: 1px dashed #5c6183; background: none; }
 
-@media (height < 600px) {
+@media (height < 700px) {
   .mark { height: 1.7rem; }
 }
