@@ -20,3 +20,34 @@ await withTab(async (tab) => {
   await tab.expectShown("?round=1", 5);
   assert(await tab.run(() => window.wasLeft), "The page was loaded afresh, so this tried nothing.");
 });
+
+// A review of the ride that the page had would be out of date, but a shared ride's isn't.
+await withTab(async (tab) => {
+  const label = () => document.querySelector(".review h3")?.textContent ?? "no review";
+  async function leaveAndComeBack(movesKept) {
+    await tab.run(() => (window.wasLeft = true));
+    await tab.visit("?round=1&from=chat");
+    await tab.expectShown("?round=1&from=chat", movesKept);
+    await tab.ride(".");
+    await tab.expectShown("?round=1&from=chat", movesKept + 1);
+    await tab.run(() => history.back());
+  }
+
+  await tab.visit("?round=1");
+  await tab.expectShown("?round=1", 0);
+  await tab.ride("..>");
+  await tab.press("v");
+  await tab.expectSoon(label, "Your ride");
+  await leaveAndComeBack(3);
+  await tab.expectShown("?round=1", 4);
+  await tab.expectSoon(label, "no review");
+  assert(await tab.run(() => window.wasLeft), "The page was loaded afresh, so this tried nothing.");
+
+  await tab.visit("?round=1&ride=ww");
+  await tab.expectSoon(label, "Shared ride");
+  await leaveAndComeBack(4);
+  await tab.expectShown("?round=1&ride=ww", 0);
+  assert(await tab.run(() => window.wasLeft), "The page was loaded afresh, so this tried nothing.");
+  await tab.click("Close");
+  await tab.expectShown("?round=1", 5);
+});
