@@ -38,8 +38,18 @@ const turns: List<Text> = [270, 0, 90, 180].map(degrees => "[transform='rotate({
 
 const dishes: List<Text> = ["Noodles", "Pizza", "Dumplings"]
 
-// Checks the map, the buttons for riding, the tickets and the count of moves.
+// Checks the map, the tickets, the count of moves, the buttons for riding and any card.
 pub fn expect_shown(tab: BrowserTab, position: Position) {
+  expect_position(tab, position)
+  for move in all_moves {
+    expect (tab.count(css(".pad .open.{side(move)}")) == 1) == (position.after(move) is not none)
+  }
+
+  expect tab.texts(css(".outcome h2")) == headline(position)
+}
+
+// Checks the map, the tickets and the count of moves, which a review shows too.
+pub fn expect_position(tab: BrowserTab, position: Position) {
   street = position.street
   expect_pieces(tab, ".rider", [street.rider()])
   expect_pieces(tab, ".gap", street.gaps())
@@ -58,7 +68,6 @@ pub fn expect_shown(tab: BrowserTab, position: Position) {
       ".target.{side(move)}",
       if position.is_over() { [] } else { [street.aimed_at(move)] },
     )
-    expect (tab.count(css(".pad .open.{side(move)}")) == 1) == open.has(move)
   }
 
   for door, dish in dishes {
@@ -67,7 +76,6 @@ pub fn expect_shown(tab: BrowserTab, position: Position) {
       == if position.arrivals[door] is none { ["{moves_left}"] } else { [] }
   }
 
-  expect tab.texts(css(".outcome h2")) == headline(position)
   expect dues(tab) == [0, 1, 2].map(door => due(position, door))
   expect score(tab)[0] == "{position.clock}"
 }

@@ -2,10 +2,14 @@
 import test_tabs { BrowserTab, css, open_tab, wait }
 import ./controls { Means, make, names }
 import ./helpers { moves }
+import ./judge { Verdict, judged_plainly }
 import ./levels { levels }
 import ./model { Position }
-import ./player { SilentSpeaker, choose_round, commentary, finish_thinking, hint, rider_at, score }
-import ./screen { expect_shown, remark, start_of }
+import ./player {
+  SilentSpeaker, choose_round, commentary, finish_thinking, hint, open_review, rider_at, score,
+  tap_mark,
+}
+import ./screen { drawn_in, expect_position, expect_shown, remark, start_of }
 import ./solver
 import ./sound
 import ./traffic { Move }
@@ -14,6 +18,8 @@ import ./streets { Heading }
 with test_tabs, sound.Speaker = SilentSpeaker {}
 
 type Count = Int where 1 <= it <= 12
+
+type Exit = close | ride_from_here
 
 // Moves at random seldom deliver anything, so some steps follow the fastest route instead.
 type Step =
@@ -26,6 +32,7 @@ type Step =
   | ask_for_hint
   | rewind
   | watch_route(seconds: Count)
+  | review(mark: Count, then: Exit)
   | reload
 
 // `moves` are those that haven't been taken back, and `offer` is the ride before a restart.
@@ -37,9 +44,11 @@ type Session {
   best: Int? = none,
 }
 
-fn Session.position(self) -> Position {
+fn Session.position(self) -> Position { @position_after(@moves.size) }
+
+fn Session.position_after(self, clock: Int) -> Position {
   var position = start_of(levels[@number - 1])
-  for move in @moves { position = position.after(move) else panic("blocked") }
+  for move in @moves[..clock] { position = position.after(move) else panic("blocked") }
   position
 }
 
@@ -91,6 +100,53 @@ fn Session.rewind(edit self) {
   expect commentary(@tab).starts_with("Took back {clock - @moves.size} move")
 }
 
+fn Session.verdicts(self) -> List<Verdict> { judged_plainly(levels[@number - 1].round(), @moves) }
+
+// The review is showing the position after this many moves, and judging the next.
+fn Session.expect_reviewed(self, clock: Int, verdicts: [Verdict]) {
+  position = @position_after(clock)
+  expect_position(@tab, position)
+  expect @tab.count(css(".outcome")) == 0
+  move = @moves.get(clock) else {
+    expect commentary(@tab) == "End of the ride." and @tab.count(css(".hinted")) == 0
+    return
+  }
+
+  (sign, words, better): (Text, Text, Move?) = match verdicts[clock] {
+    :free => ("✓", "lost no time.", none)
+    :costly(1, hinted) => ("+1", "cost 1 move.", hinted)
+    :costly(cost, hinted) => ("+{cost}", "cost {cost} moves.", hinted)
+    :losing(hinted) => ("×", "lost the ride.", hinted)
+    :late => ("–", "came too late.", none)
+  }
+
+  expect @tab.texts(css(".mark[aria-current] b")) == [sign]
+  var line = "Move {clock + 1} ({names(move).label.lower_ascii()}) {words}"
+  if better is some(hinted) {
+    line += " Better: {names(hinted).words.lower_ascii()}."
+    expect @tab.count(css(drawn_in(".target.hinted", position.street.aimed_at(hinted)))) == 1
+  } else {
+    expect @tab.count(css(".hinted")) == 0
+  }
+
+  expect commentary(@tab) == line
+}
+
+fn Session.review(edit self, mark: Int, exit: Exit) {
+  open_review(@tab)
+  expect @tab.count(css(".mark")) == @moves.size
+  if @moves.is_empty() { return }
+  verdicts = @verdicts()
+  @expect_reviewed(verdicts.find_where(it => it is :costly(_, _) | :losing(_)) else 0, verdicts)
+  clock = min(mark, @moves.size)
+  tap_mark(@tab, clock)
+  @tab.press("right")
+  @expect_reviewed(clock, verdicts)
+  if exit == :close { return @tab.press("escape") }
+  @tab.click("Ride from here")
+  @moves.truncate(clock)
+}
+
 fn Session.take(edit self, step: Step) {
   match step {
     :ride(move, means) => @ride([move], means: means)
@@ -122,6 +178,7 @@ fn Session.take(edit self, step: Step) {
       wait(1s * seconds)
       if @tab.is_visible("Stop") { @tab.click("Stop") }
     }
+    :review(mark, exit) => @review(mark, exit)
     :reload => {
       @tab.reload()
       @offer = none
@@ -165,6 +222,7 @@ test "a session with every kind of step agrees with a plain list of moves" {
     :dawdle(12),
     :dawdle(12),
     :watch_route(12),
+    :review(12, :close),
     :rewind,
     :ask_for_hint,
     :finish,
@@ -175,8 +233,30 @@ test "a session with every kind of step agrees with a plain list of moves" {
     :undo,
     :reload,
     :finish,
+    :review(12, :ride_from_here),
+    :reload,
+    :finish,
     :reload,
   ])
+}
+
+test "a review agrees with the model at every position, on the way out and back" {
+  set_time_limit(120s)
+  (number, route) = each((2, "vv>.v.^^.>.<..<..<<^"), (9, ">v...v.v><^" + ".".repeat(20)))
+  var session = Session { tab: open_tab("/?round={number}"), number }
+  session.ride(moves(route))
+  verdicts = session.verdicts()
+  open_review(session.tab)
+  tap_mark(session.tab, 1)
+  for clock in 1..=session.moves.size {
+    session.tab.press("right")
+    session.expect_reviewed(clock, verdicts)
+  }
+
+  for clock in reverse 0..session.moves.size {
+    session.tab.press("left")
+    session.expect_reviewed(clock, verdicts)
+  }
 }
 
 test "a rider who has dawdled tries every way out, with or without a hint" {
