@@ -25,8 +25,13 @@ claim never uses Storage.set except [scores.record, kept_rides.save, sound.toggl
 claim never uses scores.record except [game.play]
 
 // The kept ride only changes with a move, Undo, Rewind, a restart or "Ride from here".
-claim never uses kept_rides.save
-  except [game.play, game.take_back, game.rewind, game.start_over, game.take_back_to]
+claim never uses kept_rides.save except [
+  game.play,
+  game.take_back,
+  game.rewind,
+  game.start_over,
+  game.take_back_to,
+]
 
 // Only a key, a button or a tap on the map makes a move. Which keys do is only tested.
 claim never uses trip.Trip.play except [game.play, trip.Trip.resumed]
@@ -40,8 +45,9 @@ claim never uses trip.Trip.resumed except [game.open, game.take_back]
 
 // Moves are only taken back or dropped by way of these.
 claim never uses trip.Trip.take_back except [game.take_back, game.rewind, game.take_back_to]
-claim never uses game.take_back_to except [review.ride_from_here]
 claim never uses trip.Trip.restart except [game.start_over]
+claim never uses game.take_back_to except [review.ride_from_here]
+claim never uses review.ride_from_here except [review_controls.RideFromHere]
 
 view Page() {
   live ride = review.scene?.ride else game.ride
@@ -54,7 +60,9 @@ view Page() {
       <div class="stage">
         <div class="map">
           if review.scene is some(scene) {
-            <div class="reviewed"><Board scene={scene} hinted={review.better} path={review.path}/></div>
+            <div class="reviewed">
+              <Board scene={scene} hinted={review.better} path={review.path}/>
+            </div>
           } else {
             <StreetMap/>
             <Outcome/>

@@ -4,6 +4,7 @@ import ./dispatch
 import ./game
 import ./review
 import ./traffic { Move }
+import ./trip { Trip }
 
 pub type Action = play(Move) | take_back | start_over | hint | review
 
@@ -55,6 +56,12 @@ pub fn press(key: KeyEvent) {
 }
 
 fn press_in_review(key: KeyEvent) {
+  // No key changes the player's ride, or saves anything.
+  claim never uses Trip.play
+  claim never uses Trip.take_back
+  claim never uses Trip.restart
+  claim never uses Storage.set
+
   match @listener.press(key, review_commands) {
     some(:earlier) => review.step(-1)
     some(:later) => review.step(1)

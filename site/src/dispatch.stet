@@ -24,6 +24,9 @@ task follow_address {
   // This closes any review, so nothing else in the address may start it again.
   restart on asked_source(), router.query("ride")
 
+  // No address saves anything, so none changes a kept ride or a score.
+  claim never uses Storage.set except [game.interrupt]  // Stopping Rewind counts as using it.
+
   // The first unfinished round changes as the player goes on, so it's written into the address,
   // which starts this task again.
   source = asked_source() else return router.replace("?round={scores.next_level()}")

@@ -9,6 +9,7 @@ pub type Replay { pub readonly round: Round, pub readonly moves: List<Move>, sce
   claim not @moves.is_empty() and @scenes.size == @moves.size + 1
   // Every position is what the moves before it make of the round's start.
   claim every i, scene in @scenes { @round.start.after_each(@moves[..i]) == some(scene.ride) }
+  claim every i, move in @moves { @scenes[i].ride.after(move) == some(@scenes[i + 1].ride) }
 
 // It's none if there are no moves, or one is blocked or comes after the ride is over.
 pub fn Replay.of(round: Round, moves: [Move]) -> Replay? {
@@ -18,6 +19,11 @@ pub fn Replay.of(round: Round, moves: [Move]) -> Replay? {
   if moves.is_empty() { return none }
   var scenes: List<Scene> = [Scene.still(round.start)]
   for i, move in moves {
+    invariant scenes.size == i + 1
+    invariant every j, scene in scenes { round.start.after_each(moves[..j]) == some(scene.ride) }
+    invariant every j in 0..i { scenes[j].ride.after(moves[j]) == some(scenes[j + 1].ride) }
+    invariant scenes[i].ride.after_each(moves[i..]) == round.start.after_each(moves)
+
     next = scenes[i].then(try scenes[i].ride.after(move))
     proof one_more_move(round.start, moves[..i], move)
     scenes.push(next)

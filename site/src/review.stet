@@ -6,6 +6,7 @@ import ./replay { Replay }
 import ./scene { Scene }
 import ./streets { Heading, Spot }
 import ./traffic { Move }
+import ./trip { Trip }
 
 // Positions are given by the moves before them. `chosen` is the one that the player stepped to.
 data Review {
@@ -39,6 +40,13 @@ pub fn open_shared(letters: Str) -> Bool {
 }
 
 fn open(route: [Move], is_shared: Bool) -> Bool {
+  // Opening and judging a review leave the player's ride alone, and save nothing. Stopping Rewind
+  // counts as using what it does.
+  claim never uses Trip.play
+  claim never uses Trip.take_back except [game.interrupt]
+  claim never uses Trip.restart
+  claim never uses Storage.set except [game.interrupt]
+
   replay = Replay.of(game.job.round, route) else return false
   game.interrupt()
   @current = Review { replay, is_shared }

@@ -34,7 +34,9 @@ pub view Help(on.close) {
         <p>
           "W, A, S and D ride too. Or tap a square beside the rider, and tap the rider to wait. Since Space waits, press a button with Enter."
         </p>
-        <p>"A review says what each move cost. Left and Right step through it, and Escape closes it."</p>
+        <p>
+          "A review says what each move cost. Left and Right step through it, and Escape closes it."
+        </p>
       </div>
     </div>
   </Modal>

@@ -8,7 +8,9 @@ import ./strip { Strip }
 pub view ReviewControls() {
   <section class="review" aria-label="Review of a ride">
     <div class="heading">
-      <h3>if review.is_shared { "Shared ride" } else { "Your ride" }</h3>
+      <h3>
+        if review.is_shared { "Shared ride" } else { "Your ride" }
+      </h3>
       <CopyLink/>
       <button on.click={dispatch.leave_review()}><Icon name={icons.x}/>"Close"</button>
     </div>
@@ -19,10 +21,12 @@ pub view ReviewControls() {
       <button disabled={review.clock == review.moves.size} on.click={review.step(1)}>
         "Later"<Icon name={icons.arrow_right}/>
       </button>
-      if not review.is_shared {
-        <button class="resume" on.click={review.ride_from_here()}>"Ride from here"</button>
-      }
+      if not review.is_shared { <RideFromHere/> }
     </div>
     <Strip/>
   </section>
+}
+
+view RideFromHere() {
+  <button class="resume" on.click={review.ride_from_here()}>"Ride from here"</button>
 }
