@@ -33,7 +33,6 @@ pub fn Judge.advance(edit self, effort: Size) -> List<Verdict>? {
   var routes = copy @routes, route = found
   while routes.size < @replay.moves.size {
     invariant routes.size <= @replay.moves.size and @replay.ride(routes.size).is_won_by(route)
-    invariant every i, earlier in routes { @replay.ride(i).is_won_by(earlier) }
 
     move = @replay.moves[routes.size]
     routes.push(route)

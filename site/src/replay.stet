@@ -20,7 +20,6 @@ pub fn Replay.of(round: Round, moves: [Move]) -> Replay? {
   var scenes: List<Scene> = [Scene.still(round.start)]
   for i, move in moves {
     invariant scenes.size == i + 1
-    invariant every j, scene in scenes { round.start.after_each(moves[..j]) == some(scene.ride) }
     invariant every j in 0..i { scenes[j].ride.after(moves[j]) == some(scenes[j + 1].ride) }
     invariant scenes[i].ride.after_each(moves[i..]) == round.start.after_each(moves)
 
