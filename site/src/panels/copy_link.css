@@ -1,0 +1,1 @@
+textarea { width: 100%; overflow-wrap: anywhere; }
