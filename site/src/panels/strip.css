@@ -1,4 +1,4 @@
-/* No ride has more than 41 moves, so there are at most four rows. */
+/* No ride has more than 38 moves, so there are at most four rows. */
 .strip { display: grid; grid-template-columns: repeat(12, minmax(0, 1fr)); gap: 2px; }
 
 .mark {
