@@ -73,7 +73,7 @@ view Page() {
       <div class="buttons">
         if review.is_open { <ReviewControls/> } else { <Controls/> }
       </div>
-      <div class="key"><Legend/></div>
+      <div class="key"><Legend has_path={review.is_open}/></div>
     </main>
     <toasts.ToastList/>
   </div>

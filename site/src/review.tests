@@ -282,3 +282,14 @@ test "a review that takes nothing back leaves another tab's later ride kept" {
   first.click(each("Close", "Ride from here"))
   expect score(first)[0] == "3" and score(open_tab("/?round=1"))[0] == "1"
 }
+
+test "the key explains the path in a review, and only there" {
+  tab = open_tab("/?round=1")
+  ride(tab, "..>")
+  usual = tab.texts(css(".legend li"))
+  expect not usual.has("The path so far")
+  open_review(tab)
+  expect tab.texts(css(".legend li")) == usual + ["The path so far"]
+  tab.press("escape")
+  expect tab.texts(css(".legend li")) == usual
+}

@@ -12,7 +12,7 @@ path { fill: none; stroke-linecap: round; stroke-linejoin: round; }
 .carpet-arrow { stroke: var(--priority); stroke-width: 6; }
 .give-way { stroke: #e5485a; stroke-width: 5; }
 
-.trail { stroke: var(--rider); stroke-width: 76; opacity: 0.4; }
+.trail, .trail-mark { stroke: var(--rider); stroke-width: 76; opacity: 0.4; }
 
 .tunnel-dark { fill: #07070f; }
 .tunnel-lights { stroke: #f5c878; stroke-width: 5; stroke-dasharray: 0 14.6; }

@@ -53,6 +53,8 @@ pub view Trail(streets: Streets, path: [(Spot, Heading)]) {
   <path class="trail" d={trace(streets, path)}/>
 }
 
+pub view TrailMark() { <path class="trail-mark" d="M-55 0h110"/> }
+
 // These are drawn over the taxis, which drive into one and come out of the one opposite.
 pub view Tunnels(streets: Streets) {
   for (spot, heading) in road_links(streets) key (spot, heading) {
