@@ -1,4 +1,6 @@
 import ./helpers { expect_sound_map, expect_taxis_in_lane }
+import ./jams { first_jam }
+import ./ride { Ride }
 import ./solver
 import ./traffic { all_moves }
 
@@ -38,4 +40,20 @@ test "every level's deadlines leave its own number of spare moves" {
     end = round.start.replayed(round.route) else panic("{level.name} is blocked")
     expect end.orders.all(order => order.arrival == order.deadline - level.slack)
   }
+}
+
+test "a level or a jam can lose just its spare moves, and no route at all would win it any tighter" {
+  set_time_limit(120s)
+  number = each(0..=12)
+  usual = if number == 0 { first_jam(20270109) } else { levels[number - 1].round() }
+  spare = [5, 12, 10, 15, 6, 5, 5, 4, 4, 4, 3, 3, 3][number]
+  for moves in 0..=spare {
+    round = usual.tightened(moves) else panic("{moves} tighter was refused")
+    some(:route(best)) = solver.solve(round.start, 100_000) else panic("{moves} wasn't solved")
+    expect best.size == usual.par()
+  }
+
+  expect usual.tightened(spare + 1) is none
+  too_tight = Ride(usual.start.traffic, dish => usual.start.order(dish).deadline - spare - 1)
+  expect solver.solve(too_tight, 100_000) == some(:no_route)
 }

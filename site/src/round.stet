@@ -1,6 +1,6 @@
 // A round is a street and its deadlines. The only way to make one is to replay a route that wins
 // it.
-import ./ride { Ride }
+import ./ride { Order, Ride }
 import ./traffic { Move, Traffic }
 
 pub type Round { pub readonly start: Ride, pub readonly route: List<Move> }
@@ -35,6 +35,29 @@ pub fn Round.of(traffic: Traffic, route: [Move], slack: Size) -> Round? {
 
 // No order goes cold before the route has ended.
 fn with_time_for(traffic: Traffic, route: [Move]) -> Ride { Ride(traffic, _ => route.size) }
+
+// Brings every deadline this many moves sooner. It's none if the route would then be late.
+pub fn Round.tightened(self, moves: Size) -> Round? {
+  // The streets, the taxis and the start are the same, and so is the route, which sets par.
+  claim if result is some(round) {
+    differ_only_in_deadlines(round.start, @start)
+      and round.route == @route
+      and every i, order in @start.orders {
+        round.start.orders[i] == Order { ..order, deadline: order.deadline - moves }
+      }
+  }
+
+  // Nothing is refused that the route has the moves to spare for.
+  claim @start.after_each(@route) is some(end)
+    and (result is not none) == every i in 0..3 {
+      end.orders[i].arrival is some(time) and time + moves <= @start.orders[i].deadline
+    }
+
+  start = Ride(@start.traffic, dish => @start.order(dish).deadline - moves)
+  end = try start.replayed(@route)
+  if end.status() != :delivered { return none }
+  Round { start, route: copy @route }
+}
 
 // Par is the length of the replayed route.
 pub fn Round.par(self) -> Size {
