@@ -1,5 +1,5 @@
-// Opens the round that the address asks for, and any ride that it shares, so that links, Back and a
-// reload all work.
+// Opens the round and the deadlines that the address asks for, and any ride that it shares, so that
+// links, Back and a reload all work.
 import browser
 import locale
 import router
@@ -18,11 +18,12 @@ const random_jams = 90_000
 // Making up a jam takes a moment.
 pub var is_planning = false
 
-var opened: Source? = none
+// This is the open round on its usual deadlines, so a jam isn't made up again for each tightness.
+var opened: Job? = none
 
 task follow_address {
   // This closes any review, so nothing else in the address may start it again.
-  restart on asked_source(), router.query("ride")
+  restart on asked_source(), router.query("tighter"), router.query("ride")
 
   // No address saves anything, so none changes a kept ride or a score.
   claim never uses Storage.set except [game.interrupt]  // Stopping Rewind counts as using it.
@@ -32,15 +33,24 @@ task follow_address {
   source = asked_source() else return router.replace("?round={scores.next_level()}")
   review.close()
 
+  is_new = source != @opened?.source
+  usual = await usual_job(source)
+  asked = on_asked_deadlines(usual)
+  job = asked else usual
+
   // Opening a round replaces this tab's ride with the kept one, which a link alone mustn't do.
-  if source != @opened { await open_round(source) }
-  if router.query("ride") is some(letters) and not review.open_shared(letters) {
-    game.refuse_link()
+  if is_new or job.tighter_by != game.job.tighter_by { game.open(job) }
+  if asked is none {
+    game.refuse(:bad_deadlines)
     router.replace(address_of(source))
+  } else if router.query("ride") is some(letters) and not review.open_shared(letters) {
+    game.refuse(:bad_link)
+    router.replace(open_address())
   }
 }
 
-fn open_round(source: Source) {
+fn usual_job(source: Source) -> Job {
+  if @opened is some(job) and job.source == source { return job }
   @opened = none
   @is_planning = source is :jam(_)
   job = match source {
@@ -48,9 +58,9 @@ fn open_round(source: Source) {
     :jam(number) => await plan_jam(number)
   }
 
-  game.open(job)
-  @opened = source
+  @opened = job
   @is_planning = false
+  job
 }
 
 // Back may wake a page that the browser put aside, whose round has been ridden further since.
@@ -67,6 +77,13 @@ fn asked_source() -> Source? {
   if router.query("jam")?.to_int() is some(number) { return :jam(number) }
   number = try router.query("round")?.to_int()
   if 1 <= number <= levels.size { :level(number) } else { none }
+}
+
+// It's none if the address asks for deadlines that can't be used.
+fn on_asked_deadlines(usual: Job) -> Job? {
+  text = router.query("tighter") else return usual
+  moves = try Size.of(try text.to_int())
+  if moves == 0 { none } else { usual.tightened(moves) }
 }
 
 fn plan_jam(number: Int) -> Job {
@@ -91,9 +108,10 @@ pub fn todays_jam() -> Source { :jam(todays_number()) }
 
 pub fn random_jam() -> Source { :jam(first_random_jam + Random.below(random_jams)) }
 
+// Opens a round on its usual deadlines.
 pub fn go_to(source: Source) {
   // The address may be the same as it was, and then nothing else would open the round.
-  if game.job.source == source {
+  if game.job.source == source and game.job.tighter_by == 0 {
     if review.is_open { review.close() } else { game.reopen() }
   }
 
@@ -101,19 +119,23 @@ pub fn go_to(source: Source) {
 }
 
 pub fn leave_review() {
-  if review.is_shared { router.replace(address_of(game.job.source)) }
+  if review.is_shared { router.replace(open_address()) }
   review.close()
 }
 
 // Returns the whole address of the ride that's being reviewed.
 pub fn link_to_review() -> Text {
   page = window.origin + window.location.pathname
-  "{page}{address_of(game.job.source)}&ride={notation.write_linked_route(review.moves)}"
+  "{page}{open_address()}&ride={notation.write_linked_route(review.moves)}"
 }
 
-fn address_of(source: Source) -> Href {
-  match source {
-    :level(number) => "?round={number}"
-    :jam(number) => "?jam={number}"
+fn open_address() -> Href { address_of(game.job.source, tighter_by: game.job.tighter_by) }
+
+fn address_of(source: Source, tighter_by: Int = 0) -> Href {
+  match (source, tighter_by) {
+    (:level(number), 0) => "?round={number}"
+    (:jam(number), 0) => "?jam={number}"
+    (:level(number), moves) => "?round={number}&tighter={moves}"
+    (:jam(number), moves) => "?jam={number}&tighter={moves}"
   }
 }

@@ -17,6 +17,7 @@ pub type Notice =
   | hopeless
   | rewound(moves: Int)
   | bad_link
+  | bad_deadlines
 
 // This many positions take a few milliseconds to search.
 pub const search_slice = 200
@@ -54,9 +55,10 @@ pub fn reopen() {
   if @trip.is_delivered() { open(@job) } else if @is_watching { interrupt() }
 }
 
-pub fn refuse_link() {
+// Says what was wrong with the address.
+pub fn refuse(reason: Notice) {
   interrupt()
-  @notice = :bad_link
+  @notice = reason
 }
 
 // While the route is being shown, a move only stops it, since it wasn't meant for the player's

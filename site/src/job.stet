@@ -6,7 +6,15 @@ import ./round { Round }
 // Levels are numbered from 1.
 pub type Source = level(Int) | jam(Int)
 
-pub data Job { source: Source, caption: Text, name: Text, tip: Text, round: Round }
+// The round's deadlines are `tighter_by` moves sooner than the source's usual ones.
+pub data Job {
+  source: Source,
+  caption: Text,
+  name: Text,
+  tip: Text,
+  round: Round,
+  tighter_by: Int = 0,
+}
 
 pub fn level_job(number: Int) -> Job {
   require 1 <= number <= levels.size
@@ -61,4 +69,17 @@ test is_date {
 
 pub fn Job.next_level(self) -> Int? {
   if @source is :level(number) and number < levels.size { number + 1 } else { none }
+}
+
+// It's none if the round hasn't this many more moves to spare.
+pub fn Job.tightened(self, moves: Size) -> Job? {
+  claim result?.round == @round.tightened(moves)
+
+  // Scores go by the name, and kept rides by the source and the tightness.
+  claim if result is some(job) {
+    job.name == @name and job.source == @source and job.tighter_by == @tighter_by + moves
+  }
+
+  round = try @round.tightened(moves)
+  Job { ..self, round, tighter_by: @tighter_by + moves }
 }

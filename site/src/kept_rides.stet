@@ -1,8 +1,8 @@
 // The moves of each unfinished ride, kept in the browser in the notation of notation.stet.
 //
-// Each round has a key of its own, so that neither another tab nor a damaged text can lose another
-// round's ride. They aren't slots, since a tab mustn't follow what another does on the same round.
-import ./job { Job, Source }
+// Each round has a key for each tightness, so that neither another tab nor a damaged text can lose
+// another ride. They aren't slots, since a tab mustn't follow what another does on the same round.
+import ./job { Job }
 import ./notation
 import ./traffic { Move }
 import ./trip { Trip }
@@ -14,10 +14,10 @@ pub fn load(take job: Job) -> Trip {
 
   // The moves are those saved for this round if they're an unfinished ride, and otherwise none.
   claim every Storage.get(area, key) returned stored {
-    area == :local and key == key_of(job.source) and result.moves == moves_in(stored, job)
+    area == :local and key == key_of(job) and result.moves == moves_in(stored, job)
   }
 
-  text = Storage.get(:local, key_of(job.source)) else return Trip(job)
+  text = Storage.get(:local, key_of(job)) else return Trip(job)
   moves = notation.read_route(text) else return Trip(job)
   Trip.resumed(job, moves)
 }
@@ -27,7 +27,7 @@ pub fn save(trip: Trip) {
   claim Storage.set.calls.size == 1
   claim before Storage.set(area, key, value) {
     area == :local
-      and key == key_of(trip.job.source)
+      and key == key_of(trip.job)
       and if trip.moves.is_empty() or trip.job.round.start.is_won_by(trip.moves) {
         value is none
       } else {
@@ -39,13 +39,15 @@ pub fn save(trip: Trip) {
   text: Text? = if is_kept { notation.write_route(trip.moves) } else { none }
 
   // The ride goes on even if the browser can't save it.
-  _ = Storage.set(:local, key_of(trip.job.source), text)
+  _ = Storage.set(:local, key_of(trip.job), text)
 }
 
-fn key_of(source: Source) -> Text {
-  match source {
-    :level(number) => "ride-the-gap.moves.round-{number}"
-    :jam(number) => "ride-the-gap.moves.jam-{number}"
+fn key_of(job: Job) -> Text {
+  match (job.source, job.tighter_by) {
+    (:level(number), 0) => "ride-the-gap.moves.round-{number}"
+    (:jam(number), 0) => "ride-the-gap.moves.jam-{number}"
+    (:level(number), moves) => "ride-the-gap.moves.tighter-{moves}.round-{number}"
+    (:jam(number), moves) => "ride-the-gap.moves.tighter-{moves}.jam-{number}"
   }
 }
 
@@ -54,6 +56,6 @@ spec fn moves_in(stored: Text?, job: Job) -> [Move] {
   if job.round.start.is_left_unfinished_by(moves) { moves } else { [] }
 }
 
-pub proof fn no_two_rounds_share_a_key(a: Source, b: Source) {
-  claim a == b or key_of(a) != key_of(b)
+pub proof fn no_two_rounds_or_tightnesses_share_a_key(a: Job, b: Job) {
+  claim (a.source == b.source and a.tighter_by == b.tighter_by) or key_of(a) != key_of(b)
 }

@@ -1,8 +1,8 @@
 // Sending a ride to a friend. test/copy.mjs tries a browser that refuses to copy the link.
-import test_tabs { BrowserTab, css, open_tab, wait }
+import test_tabs { css, open_tab, wait }
 import ./player {
-  SilentSpeaker, choose_round, commentary, finish_planning, finish_thinking, first_route, heading,
-  marks, ride, score, tap_mark,
+  SilentSpeaker, all_stored, choose_round, commentary, finish_thinking, first_route, follow,
+  heading, marks, ride, score, tap_mark,
 }
 import ./sound { Speaker }
 
@@ -11,16 +11,6 @@ with test_tabs, Speaker = SilentSpeaker {}
 // This ride delivers in 20, where par is 16.
 const link = "/?round=2&ride=ddrwdwuuwrwlwwlwwllu"
 const refusal = "That link's ride can't be ridden here."
-
-fn follow(tab: BrowserTab, address: Str) {
-  tab.visit(address)
-  finish_planning(tab)
-  finish_thinking(tab)
-}
-
-fn all_stored(tab: BrowserTab) -> List<(Text, Text?)> {
-  tab.stored_keys(:local).map(key => (key, tab.stored(:local, key)))
-}
 
 test "a link opens its ride's review, also after a reload, and leaves the player's own alone" {
   tab = open_tab("/?round=2")

@@ -35,6 +35,16 @@ pub fn finish_planning(tab: BrowserTab) {
   expect becomes_true(60s, () => not tab.is_visible("Finding a jam…"))
 }
 
+pub fn follow(tab: BrowserTab, address: Str) {
+  tab.visit(address)
+  finish_planning(tab)
+  finish_thinking(tab)
+}
+
+pub fn all_stored(tab: BrowserTab) -> List<(Text, Text?)> {
+  tab.stored_keys(:local).map(key => (key, tab.stored(:local, key)))
+}
+
 pub fn hint(tab: BrowserTab) -> Text {
   tab.press("h")
   finish_thinking(tab)

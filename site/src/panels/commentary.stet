@@ -44,6 +44,7 @@ fn explain(notice: Notice) -> Text {
     :hopeless => "No route from here is fast enough."
     :rewound(moves) => "Took back {moves.with_noun("move", "moves")}. You can make it from here."
     :bad_link => "That link's ride can't be ridden here."
+    :bad_deadlines => "Those deadlines can't be used here."
   }
 }
 

@@ -1,0 +1,142 @@
+// Riding a round again on tighter deadlines.
+import test_tabs { BrowserTab, becomes_true, css, open_tab, role }
+import ./levels { levels }
+import ./player {
+  SilentSpeaker, all_stored, choose_round, commentary, dues, finish_planning, finish_thinking,
+  first_route, follow, heading, hint, open_review, ride, score,
+}
+import ./sound { Speaker }
+
+with test_tabs, Speaker = SilentSpeaker {}
+
+const refusal = "Those deadlines can't be used here."
+
+// This delivers round 2 on move 20, where par is 16.
+const second_slow_route = "vv>.v.^^.>.<..<..<<^"
+
+fn expect_moves_left(tab: BrowserTab, counts: [Int]) {
+  expect dues(tab) == counts.map(count => "{count} moves left")
+}
+
+test "each tightness keeps a ride of its own, and a restart stays on its deadlines" {
+  tab = open_tab("/?round=1")
+  ride(tab, "..>")
+  tab.visit("/?round=1&tighter=4")
+  expect heading(tab) == ["Round 1 of 12, tighter by 4", "First Shift"] and score(tab)[0] == "0"
+  ride(tab, ".".repeat(11))
+  expect tab.is_visible("The noodles went cold")
+  tab.reload()
+  expect tab.is_visible("The noodles went cold")
+
+  // Players' browsers hold these, so a change to the key has to be deliberate.
+  expect tab.stored(:local, "ride-the-gap.moves.tighter-4.round-1") == ".".repeat(11)
+  choose_round(tab, 1)
+  expect tab.address() == "/?round=1"
+    and score(tab)[0] == "3"
+    and heading(tab)[0] == "Round 1 of 12"
+  tab.visit("/?round=1&tighter=4")
+  expect score(tab)[0] == "11"
+  tab.click("Try again")
+  expect_moves_left(tab, [11, 15, 20])
+  tab.press("z")
+  tab.click("Rewind")
+  finish_thinking(tab)
+  expect score(tab)[0] == "3" and tab.address() == "/?round=1&tighter=4"
+}
+
+test "hints, reviews and copied links go by the tighter deadlines" {
+  tab = open_tab("/?round=1&tighter=4")
+  ride(tab, "....")
+  expect hint(tab) == "No route from here is fast enough.Rewind"
+  open_review(tab)
+  expect score(tab)[0] == "2" and tab.is_visible("The path so far")
+  expect commentary(tab) == "Move 3 (wait) cost 1 move. Better: ride right."
+  tab.press("right")
+  expect commentary(tab) == "Move 4 (wait) lost the ride. Better: ride right."
+  tab.click("Copy link")
+  expect tab.copied()?.ends_with("/?round=1&tighter=4&ride=wwww") == true
+  follow(tab, "/?round=1&ride=wwww")
+  tab.press("right")
+  expect commentary(tab).starts_with("Move 4 (wait) cost 8 moves.")
+}
+
+test "a tighter win has the round's stars and Best, and the next round has its usual deadlines" {
+  tab = open_tab("/?round=2&tighter=6")
+  expect_moves_left(tab, [8, 13, 20])
+  ride(tab, second_slow_route)
+  expect score(tab) == ["20", "16", "20"] and tab.is_visible(role(:img, "1 of 3 stars"))
+  tab.click("Next round")
+  expect tab.address() == "/?round=3"
+  expect_moves_left(tab, [20, 25, 33])
+  tab.visit("/?round=2")
+  expect score(tab) == ["0", "16", "20"]
+}
+
+test "a random jam has its usual deadlines, even after a tighter ride" {
+  set_time_limit(120s)
+  tab = open_tab("/?round=12&tighter=3")
+  ride(tab, levels[11].route)
+  tab.click("Random jam")
+  finish_planning(tab)
+  expect heading(tab)[0] == "Random jam" and not tab.address().contains("tighter")
+}
+
+test "closing or refusing a shared ride stays on its deadlines" {
+  tab = open_tab("/")
+  follow(tab, "/?round=2&tighter=6&ride=ddrwdwuuwrwlwwlwwllu")
+  expect tab.is_visible("Shared ride") and score(tab)[0] == "3"
+  tab.click("Close")
+  expect tab.address() == "/?round=2&tighter=6" and score(tab) == ["0", "16"]
+  expect_moves_left(tab, [8, 13, 20])
+  follow(tab, "/?round=2&tighter=7&ride=ddrwdwuuwrwlwwlwwllu")
+  expect commentary(tab) == "That link's ride can't be ridden here."
+  expect tab.address() == "/?round=2&tighter=7" and all_stored(tab).is_empty()
+  expect_moves_left(tab, [7, 12, 19])
+}
+
+test "choosing the round in Rounds leaves a tighter review for the usual deadlines" {
+  tab = open_tab(each("/?round=1&tighter=4", "/?round=1&tighter=4&ride=ww"))
+  if not tab.is_visible("Shared ride") {
+    ride(tab, "..")
+    open_review(tab)
+  }
+
+  choose_round(tab, 1)
+  expect tab.address() == "/?round=1" and tab.count(css(".review")) == 0
+  expect_moves_left(tab, [15, 19, 24])
+}
+
+test "a number that can't be used opens the usual round, without any shared ride, and says so" {
+  tab = open_tab("/?round=1")
+  ride(tab, "..>")
+  stored = all_stored(tab)
+  malformed: List<Text> = ["", "0", "-2", "1.5", "x&ride=ww", "-0", "2x", "%ff"]
+  too_large: List<Text> = ["13", "13&ride=ww", "15", "9223372036854775807", "9".repeat(5000)]
+  for number in malformed + too_large {
+    follow(tab, "/?round=1&tighter={number}")
+    expect tab.address() == "/?round=1" and score(tab)[0] == "3" and tab.count(css(".review")) == 0
+    expect commentary(tab) == refusal and heading(tab)[0] == "Round 1 of 12"
+    expect all_stored(tab) == stored
+  }
+}
+
+test "an address that names no round drops its tightness" {
+  tab = open_tab(each("/?tighter=2", "/?round=13&tighter=2"))
+  expect tab.address() == "/?round=1" and commentary(tab) != refusal
+  expect_moves_left(tab, [15, 19, 24])
+}
+
+test "a jam can be tightened by up to five moves, and its route still delivers" {
+  set_time_limit(120s)
+  tab = open_tab("/")
+  follow(tab, "/?jam=20270109&tighter=2")
+  expect heading(tab)[0] == "Daily jam, tighter by 2" and score(tab) == ["0", "30"]
+  expect_moves_left(tab, [22, 33, 13])
+  ride(tab, "..")
+  expect all_stored(tab) == [("ride-the-gap.moves.tighter-2.jam-20270109", "..")]
+  follow(tab, "/?jam=20270109&tighter={each(2, 5)}")
+  tab.click("Show route")
+  expect becomes_true(30s, () => tab.count(css(".ticket.served")) == 3)
+  follow(tab, "/?jam=20270109&tighter=6")
+  expect tab.address() == "/?jam=20270109" and commentary(tab) == refusal and score(tab)[0] == "0"
+}
