@@ -3,7 +3,7 @@ import test_tabs { BoundingBox, BrowserTab, css, open_blank_tab, open_tab, wait 
 import ./levels { levels }
 import ./player {
   SilentSpeaker, commentary, finish_planning, finish_thinking, hint, open_review, ride, score,
-  slow_route,
+  second_slow_route, slow_route,
 }
 import ./sound
 
@@ -138,7 +138,7 @@ test "any wide window shows all that a rider needs, with the longest tip or the 
   expect_all_in_sight_in_wide_windows(tab)
 }
 
-test "a small map holds either card with its three buttons, and Review is in sight beside it" {
+test "a small map holds either card with all of its buttons, and Review is in sight beside it" {
   set_time_limit(120s)
   tab = open_on_device("/?round=1", each(false, true))
   ride(tab, each(slow_route, ".".repeat(15)))
@@ -150,6 +150,21 @@ test "a small map holds either card with its three buttons, and Review is in sig
   }
 
   expect is_within(tab.bounding_box(css(".tools [aria-label=Review]")), 640, 360)
+}
+
+test "a tighter win's four buttons are in sight and apart, on a phone either way up" {
+  set_time_limit(120s)
+  tab = open_on_device("/?round=2&tighter=6", each(false, true))
+  ride(tab, second_slow_route)
+  wait(2s)
+  for (width, height) in [(640, 360), (390, 800), (320, 568)] {
+    tab.resize(width, height)
+    boxes = tab.bounding_boxes(css(".outcome button"))
+    expect boxes.size == 4
+    for i, box in boxes {
+      expect is_within(box, width, height) and not boxes[..i].any(other => other.overlaps(box))
+    }
+  }
 }
 
 test "any wide window shows all that a rider needs, with Rewind or the longest line" {

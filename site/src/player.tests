@@ -74,6 +74,9 @@ pub const first_route = "..>.<<v^<<<v"
 // This one delivers in 14, since moves 8 and 11 each cost one.
 pub const slow_route = "..>.<<v.^<.<<v"
 
+// This delivers round 2 on move 20, where par is 16.
+pub const second_slow_route = "vv>.v.^^.>.<..<..<<^"
+
 // The simulated browser has no Web Audio.
 pub data SilentSpeaker {}
 

@@ -3,7 +3,7 @@ import test_tabs { BrowserTab, becomes_true, css, open_tab, role }
 import ./levels { levels }
 import ./player {
   SilentSpeaker, all_stored, choose_round, commentary, dues, finish_planning, finish_thinking,
-  first_route, follow, heading, hint, open_review, ride, score,
+  first_route, follow, heading, hint, open_review, ride, score, second_slow_route, slow_route,
 }
 import ./sound { Speaker }
 
@@ -11,11 +11,64 @@ with test_tabs, Speaker = SilentSpeaker {}
 
 const refusal = "Those deadlines can't be used here."
 
-// This delivers round 2 on move 20, where par is 16.
-const second_slow_route = "vv>.v.^^.>.<..<..<<^"
-
 fn expect_moves_left(tab: BrowserTab, counts: [Int]) {
   expect dues(tab) == counts.map(count => "{count} moves left")
+}
+
+test "Tighter builds up from one win to the next, through a reload and Back" {
+  tab = open_tab("/?round=1")
+  ride(tab, first_route)
+  tab.click("Tighter")
+  expect tab.address() == "/?round=1&tighter=2" and heading(tab)[0] == "Round 1 of 12, tighter by 2"
+  expect score(tab) == ["0", "12", "12"]
+  expect_moves_left(tab, [13, 17, 22])
+  ride(tab, slow_route)
+  expect tab.is_visible(role(:img, "2 of 3 stars"))
+  tab.click("Tighter")
+  expect tab.address() == "/?round=1&tighter=4"
+  expect_moves_left(tab, [11, 15, 20])
+  tab.reload()
+  expect_moves_left(tab, [11, 15, 20])
+  tab.back()
+  expect_moves_left(tab, [13, 17, 22])
+  expect score(tab) == ["0", "12", "12"]
+}
+
+test "Tighter is offered until fewer than two moves are left to spare" {
+  set_time_limit(120s)
+  (number, address, wins, last) = each(
+    (4, "/?round=4", 3, "/?round=4&tighter=6"),
+    (4, "/?round=4&tighter=1", 2, "/?round=4&tighter=5"),
+    (12, "/?round=12", 1, "/?round=12&tighter=2"),
+  )
+  tab = open_tab(address)
+  for _ in 0..wins {
+    ride(tab, levels[number - 1].route)
+    tab.click("Tighter")
+  }
+
+  ride(tab, levels[number - 1].route)
+  expect tab.is_visible(role(:img, "3 of 3 stars")) and not tab.is_visible("Tighter")
+  tab.click("Ride again")
+  expect tab.address() == last and score(tab)[0] == "0"
+}
+
+test "Tighter opens the same jam at once, with the ride that's kept there" {
+  set_time_limit(120s)
+  tab = open_tab("/")
+  follow(tab, "/?jam=20270109&tighter=2")
+  ride(tab, "...")
+  follow(tab, "/?jam=20270109")
+  ride(tab, "....>>^>^^.v>>>>>>^.v<.v<>>vvvvv")
+  tab.click("Tighter")
+  expect tab.address() == "/?jam=20270109&tighter=2" and score(tab) == ["3", "30", "32"]
+  expect_moves_left(tab, [19, 30, 10])
+}
+
+test "a cold ride's card doesn't offer Tighter" {
+  tab = open_tab("/?round=1")
+  ride(tab, ".".repeat(15))
+  expect tab.is_visible("Try again") and not tab.is_visible("Tighter")
 }
 
 test "each tightness keeps a ride of its own, and a restart stays on its deadlines" {

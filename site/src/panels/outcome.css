@@ -33,9 +33,9 @@
 .outcome .earned:nth-child(2) { animation-delay: 700ms; }
 .outcome .earned:nth-child(3) { animation-delay: 850ms; }
 
-/* On a small map, the three buttons still fit in one row. */
+/* A small map has room for three buttons in a row, and for a fourth under them. */
 @media (width < 800px), (height < 600px) {
-  .outcome { max-width: min(96%, 27rem); padding-inline: 0.7rem; }
+  .outcome { gap: 0.35rem; max-width: min(96%, 27rem); padding: 0.7rem; }
   .outcome .row { gap: 0.4rem; }
   .outcome button { padding-inline: 0.55rem; font-size: 0.85rem; }
 }

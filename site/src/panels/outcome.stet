@@ -5,6 +5,8 @@ import ../review
 import ../round { Stars, stars_for }
 import ./orders { dish_name }
 
+const tightening_moves = 2
+
 pub view Outcome() {
   if dispatch.is_planning {
     <div class="veil planning"><p role="status">"Finding a jam…"</p></div>
@@ -22,6 +24,7 @@ pub view Outcome() {
 view Delivered() {
   live moves = game.ride.clock
   live par = game.job.round.par()
+  live tighter = game.job.tightened(tightening_moves)
 
   <section class="outcome" aria-label="Result">
     <StarRow stars={stars_for(@moves, @par)}/>
@@ -35,6 +38,7 @@ view Delivered() {
     </p>
     <div class="row">
       <button on.click={game.start_over()}>"Ride again"</button>
+      if @tighter is some(job) { <button on.click={dispatch.go_to_job(job)}>"Tighter"</button> }
       <button on.click={review.open_own()}>"Review"</button>
       if game.job.next_level() is some(number) {
         <button class="primary" autofocus on.click={dispatch.go_to(:level(number))}>
