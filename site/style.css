@@ -63,6 +63,8 @@ main.planning > :not(.stage), main.planning .commentary { visibility: hidden; }
 .title hgroup { display: block; }
 .title h2 { margin: 0; overflow: hidden; font-size: 1.45rem; line-height: 1.2; text-overflow: ellipsis; }
 .title p, .score dt { margin: 0; color: var(--quiet); font-size: 0.72rem; letter-spacing: 0.08em; text-transform: uppercase; }
+/* In capitals, this longer caption would wrap and push the buttons down. */
+.title .tighter { color: var(--taxi); letter-spacing: 0; text-transform: none; white-space: nowrap; }
 .score { display: flex; gap: 0.9rem; margin: 0; text-align: right; }
 .score div { display: block; }
 .score dd { margin: 0; font-size: 1.45rem; font-weight: 700; line-height: 1.2; font-variant-numeric: tabular-nums; }

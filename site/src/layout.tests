@@ -167,6 +167,30 @@ test "a tighter win's four buttons are in sight and apart, on a phone either way
   }
 }
 
+test "a tighter caption takes no more room than the usual one, and keeps clear of Best" {
+  set_time_limit(120s)
+  (usual, moves) = each(("/?round=3", 15), ("/?round=12", 3), ("/?jam=54321", 5))
+  tab = open_tab(usual)
+  finish_planning(tab)
+  scores = `{"fewest_moves":{"Hold the Line":20,"Rush Hour":34,"Jam 54321":30}}`
+  tab.store(:local, "ride-the-gap.scores", scores)
+  sizes = [(320, 568), (390, 800), (640, 360), (800, 600), (1280, 800)]
+  var places = List<List<BoundingBox>>()
+  for address in [usual, "{usual}&tighter={moves}"] {
+    tab.visit(address)
+    finish_planning(tab)
+    expect score(tab).size == 3
+    for (width, height) in sizes {
+      tab.resize(width, height)
+      places.push(tab.bounding_boxes(css(".board, .controls, .score")))
+      expect not tab.overflows_horizontally(css("html, .title p"))
+    }
+  }
+
+  expect tab.has_text(css(".title p"), "tighter by {moves}")
+  expect places[..sizes.size] == places[sizes.size..]
+}
+
 test "any wide window shows all that a rider needs, with Rewind or the longest line" {
   set_time_limit(120s)
   tab = open_on_device("/?round=7", each(false, true))

@@ -3,11 +3,13 @@ import ../game
 import ../scores
 
 pub view Briefing(moves: Int) {
-  live tightness = if game.job.tighter_by > 0 { ", tighter by {game.job.tighter_by}" } else { "" }
-
   <div class="title">
     <hgroup>
-      <p>"{game.job.caption}{@tightness}"</p>
+      if game.job.tighter_by == 0 {
+        <p>{game.job.caption}</p>
+      } else {
+        <p class="tighter">"{game.job.caption}, tighter by {game.job.tighter_by}"</p>
+      }
       <h2>{game.job.name}</h2>
     </hgroup>
     <dl class="score">
