@@ -9,8 +9,9 @@ import ./traffic { Move, all_moves }
 
 with test_tabs, sound.Speaker = SilentSpeaker {}
 
-pub fn start_of(level: Level) -> Position {
-  model.start(level.street, moves(level.route), level.slack)
+pub fn start_of(level: Level, tighter_by: Int = 0) -> Position {
+  usual = model.start(level.street, moves(level.route), level.slack)
+  Position { ..usual, deadlines: usual.deadlines.map(deadline => deadline - tighter_by) }
 }
 
 // Returns a selector for the piece that's drawn in this square.

@@ -3,12 +3,13 @@ import test_tabs { BrowserTab, css, open_tab, wait }
 import ./controls { Means, make, names }
 import ./helpers { moves }
 import ./judge { Verdict, judged_plainly }
-import ./levels { levels }
+import ./levels { Level, levels }
 import ./model { Position }
 import ./player {
   SilentSpeaker, choose_round, commentary, finish_thinking, hint, open_review, rider_at, score,
   tap_mark,
 }
+import ./round { Round }
 import ./screen { drawn_in, expect_position, expect_shown, remark, start_of }
 import ./solver
 import ./sound
@@ -39,22 +40,33 @@ type Step =
 type Session {
   tab: BrowserTab,
   number: Int,
+  tighter_by: Size = 0,
   moves: List<Move> = [],
   offer: List<Move>? = none,
   best: Int? = none,
 }
 
+fn address(number: Int, tighter_by: Size) -> Text {
+  if tighter_by == 0 { "/?round={number}" } else { "/?round={number}&tighter={tighter_by}" }
+}
+
+// A tighter round is one that was made with fewer moves to spare.
+fn Session.round(self) -> Round {
+  level = levels[@number - 1]
+  Level { ..level, slack: level.slack - @tighter_by }.round()
+}
+
 fn Session.position(self) -> Position { @position_after(@moves.size) }
 
 fn Session.position_after(self, clock: Int) -> Position {
-  var position = start_of(levels[@number - 1])
+  var position = start_of(levels[@number - 1], tighter_by: @tighter_by)
   for move in @moves[..clock] { position = position.after(move) else panic("blocked") }
   position
 }
 
 // The search is compared with plain ones in solver.tests.
 fn Session.fastest_finish(self) -> List<Move>? {
-  ride = levels[@number - 1].round().start.replayed(@moves) else panic("blocked")
+  ride = @round().start.replayed(@moves) else panic("blocked")
   if solver.solve(ride, 1_000_000) is some(:route(route)) { route } else { none }
 }
 
@@ -100,7 +112,7 @@ fn Session.rewind(edit self) {
   expect commentary(@tab).starts_with("Took back {clock - @moves.size} move")
 }
 
-fn Session.verdicts(self) -> List<Verdict> { judged_plainly(levels[@number - 1].round(), @moves) }
+fn Session.verdicts(self) -> List<Verdict> { judged_plainly(@round(), @moves) }
 
 // The review is showing the position after this many moves, and judging the next.
 fn Session.expect_reviewed(self, clock: Int, verdicts: [Verdict]) {
@@ -195,8 +207,8 @@ fn Session.expect_progress(self) {
   expect @tab.is_disabled("Restart") == @moves.is_empty()
 }
 
-fn play_session(number: Int, steps: [Step]) {
-  var session = Session { tab: open_tab("/?round={number}"), number }
+fn play_session(number: Int, steps: [Step], tighter_by: Size = 0) {
+  var session = Session { tab: open_tab(address(number, tighter_by)), number, tighter_by }
   for step in steps {
     session.take(step)
     expect_shown(session.tab, session.position())
@@ -209,14 +221,22 @@ fn play_session(number: Int, steps: [Step]) {
 type EarlyLevel = Int where 1 <= it <= 6
 type Steps = List<Step> where it.size <= 12
 
-test "a session agrees with a plain list of moves" (number: EarlyLevel, steps: Steps) {
+// Each of the early levels has at least this many moves to spare.
+type Tightness = Int where 1 <= it <= 5
+
+test "a session agrees with a plain list of moves" (
+  number: EarlyLevel,
+  tighter_by: Tightness?,
+  steps: Steps,
+) {
   set_time_limit(120s)
-  play_session(number, steps)
+  play_session(number, steps, tighter_by: tighter_by else 0)
 }
 
 test "a session with every kind of step agrees with a plain list of moves" {
   set_time_limit(120s)
-  play_session(each(1..=12), [
+  number = each(1..=12)
+  steps: List<Step> = [
     :watch_route(12),
     :head_for_the_doors(5),
     :dawdle(12),
@@ -237,7 +257,9 @@ test "a session with every kind of step agrees with a plain list of moves" {
     :reload,
     :finish,
     :reload,
-  ])
+  ]
+
+  play_session(number, steps, tighter_by: each(0, levels[number - 1].slack))
 }
 
 test "a review agrees with the model at every position, on the way out and back" {
@@ -270,43 +292,55 @@ test "a rider who has dawdled tries every way out, with or without a hint" {
 // With so few rounds, two tabs are often on the same one.
 type SharedLevel = Int where 1 <= it <= 2
 type Side = left | right
-type TabStep = take(Side, Step) | choose(Side, SharedLevel)
+type SharedTightness = Int where 0 <= it <= 2
+type TabStep = take(Side, Step) | choose(Side, SharedLevel) | tighten(Side, SharedTightness)
 type TabSteps = List<TabStep> where it.size <= 12
 
-// Two tabs share a browser, in which each round keeps the moves that were changed last.
+// Two tabs share a browser, in which each tightness of a round keeps the moves that were changed
+// last.
 fn play_in_two_tabs(steps: [TabStep]) {
   var sessions = Side.all.map(_ => Session { tab: open_tab("/?round=1"), number: 1 })
-  var kept = Map<Int, List<Move>>()
+  var kept = Map<(Int, Int), List<Move>>()
   for tab_step in steps {
     match tab_step {
       :take(side, step) => {
         edit session = sessions[Int(side)]
         before = copy session.moves
+        place = (session.number, session.tighter_by)
         session.take(step)
         if step == :reload {
-          session.moves = kept.get(session.number) else []
+          session.moves = kept.get(place) else []
         } else if session.moves != before {
-          kept[session.number] = if session.position().is_won() { [] } else { session.moves }
+          kept[place] = if session.position().is_won() { [] } else { session.moves }
         }
       }
       :choose(side, number) => {
         edit session = sessions[Int(side)]
         choose_round(session.tab, number)
-        if number != session.number or session.position().is_won() {
-          session = Session { tab: session.tab, number, moves: kept.get(number) else [] }
+        if number != session.number or session.tighter_by != 0 or session.position().is_won() {
+          session = Session { tab: session.tab, number, moves: kept.get((number, 0)) else [] }
         }
+      }
+      :tighten(side, tighter_by) => {
+        edit session = sessions[Int(side)]
+        number = session.number
+        session.tab.visit(address(number, tighter_by))
+        ridden = kept.get((number, tighter_by)) else []
+        session = Session { tab: session.tab, number, tighter_by, moves: ridden }
       }
     }
 
     for session in sessions { session.expect_progress() }
     for number in 1..=2 {
-      stored = sessions[0].tab.stored(:local, "ride-the-gap.moves.round-{number}") else ""
-      expect moves(stored) == (kept.get(number) else [])
+      for tighter_by, prefix in ["", "tighter-1.", "tighter-2."] {
+        stored = sessions[0].tab.stored(:local, "ride-the-gap.moves.{prefix}round-{number}") else ""
+        expect moves(stored) == (kept.get((number, tighter_by)) else [])
+      }
     }
   }
 }
 
-test "two tabs agree with a plain list of moves for each round" (steps: TabSteps) {
+test "two tabs agree with a plain list of moves for each round and tightness" (steps: TabSteps) {
   set_time_limit(120s)
   play_in_two_tabs(steps)
 }
@@ -318,5 +352,19 @@ test "a tab that restarts, undoes that or delivers replaces what the other had k
     :take(:left, :restart),
     :take(:right, each(Step.reload, Step.dawdle(1))),
     :take(:left, each(Step.undo, Step.restart, Step.finish)),
+  ])
+}
+
+test "a tab that rides, restarts or delivers at one tightness leaves another's kept ride alone" {
+  (left, right) = each((0, 2), (2, 0), (1, 2))
+  play_in_two_tabs([
+    :tighten(:left, left),
+    :tighten(:right, right),
+    :take(:left, :dawdle(2)),
+    :take(:right, :head_for_the_doors(5)),
+    :take(:right, each(Step.undo, Step.restart, Step.finish, Step.review(2, :ride_from_here))),
+    :take(:left, :reload),
+    :tighten(:right, left),
+    :choose(:left, 1),
   ])
 }
