@@ -118,7 +118,9 @@ pub fn go_to(source: Source) {
   router.push(address_of(source))
 }
 
-pub fn go_to_job(job: Job) { router.push(address_of(job.source, tighter_by: job.tighter_by)) }
+pub fn go_to_job(job: Job) {
+  router.push(address_of(job.source, tighter_by: job.tighter_by))
+}
 
 pub fn leave_review() {
   if review.is_shared { router.replace(open_address()) }

@@ -38,7 +38,9 @@ view Delivered() {
     </p>
     <div class="row">
       <button on.click={game.start_over()}>"Ride again"</button>
-      if @tighter is some(job) { <button on.click={dispatch.go_to_job(job)}>"Tighter"</button> }
+      if @tighter is some(job) {
+        <button on.click={dispatch.go_to_job(job)}>"Tighter"</button>
+      }
       <button on.click={review.open_own()}>"Review"</button>
       if game.job.next_level() is some(number) {
         <button class="primary" autofocus on.click={dispatch.go_to(:level(number))}>
