@@ -153,6 +153,11 @@ pub spec fn Ride.after_each(self, route: [Move]) -> Ride? {
   decreases route.size
   claim if result is some(end) { end.clock == @clock + route.size }
 
+  // No move changes a deadline.
+  claim if result is some(end) {
+    every i, order in @orders { end.orders[i].deadline == order.deadline }
+  }
+
   // A delivery is never taken away, and none is dated earlier than the move that made it.
   claim if result is some(end) {
     every i, order in @orders {

@@ -47,16 +47,21 @@ pub fn Round.tightened(self, moves: Size) -> Round? {
       }
   }
 
-  // Nothing is refused that the route has the moves to spare for.
-  claim @start.after_each(@route) is some(end)
-    and (result is not none) == every i in 0..3 {
-      end.orders[i].arrival is some(time) and time + moves <= @start.orders[i].deadline
-    }
+  claim (result is not none) == @has_to_spare(moves)
 
   start = Ride(@start.traffic, dish => @start.order(dish).deadline - moves)
+  proof if @has_to_spare(moves) { any_deadlines_that_are_met_will_do(@start, start, @route) }
   end = try start.replayed(@route)
   if end.status() != :delivered { return none }
+  proof deadlines_change_no_arrival(@start, start, @route)
   Round { start, route: copy @route }
+}
+
+// The route delivers every order at least this many moves before its deadline.
+spec fn Round.has_to_spare(self, moves: Size) -> Bool {
+  @start.after_each(@route) is some(end) and every i in 0..3 {
+    end.orders[i].arrival is some(time) and time + moves <= @start.orders[i].deadline
+  }
 }
 
 // Par is the length of the replayed route.
