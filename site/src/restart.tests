@@ -1,6 +1,9 @@
-// Undo takes back a restart.
+// Undo takes back a restart, and "Ride from here" at the start is one.
 import test_tabs { css, open_tab, wait }
-import ./player { SilentSpeaker, choose_round, commentary, first_route, hint, ride, score }
+import ./player {
+  SilentSpeaker, choose_round, commentary, finish_planning, finish_thinking, first_route, hint,
+  open_review, ride, score,
+}
 import ./sound
 
 with test_tabs, sound.Speaker = SilentSpeaker {}
@@ -116,4 +119,53 @@ test "a restart can be undone in a browser that can't save" {
   tab.press("r")
   tab.press("z")
   expect score(tab)[0] == "3"
+}
+
+test "Undo brings back a ride that Ride from here cleared, during the judging or after it" {
+  set_time_limit(120s)
+  tab = open_tab("/?jam=20270280")
+  finish_planning(tab)
+  ride(tab, "...v<<<<<...<v.^")
+  tab.press("v")
+  expect commentary(tab) == "Reading the traffic…"
+  tab.click("Ride from here")
+  expect score(tab)[0] == "0" and not tab.is_visible("Your ride")
+  tab.press("z")
+  expect score(tab)[0] == "16"
+  tab.reload()
+  finish_planning(tab)
+  expect score(tab)[0] == "16"
+
+  open_review(tab)
+  expect commentary(tab) == "Move 1 (wait) lost no time."
+  tab.click("Ride from here")
+  expect commentary(tab) == offer
+  tab.press("r")
+  tab.press("z")
+  expect score(tab)[0] == "16"
+}
+
+test "Ride from here offers no Undo after a move, from a later position or for a delivered ride" {
+  tab = open_tab("/?round=1")
+  ride(tab, "..>")
+  open_review(tab)
+  tab.click("Ride from here")
+  ride(tab, ".")
+  tab.press("z")
+  tab.press("z")
+  expect score(tab)[0] == "0"
+
+  ride(tab, "..>")
+  open_review(tab)
+  ride(tab, ">>")
+  tab.click("Ride from here")
+  tab.press("z")
+  expect score(tab)[0] == "1"
+
+  ride(tab, ".>.<<v^<<<v")
+  tab.click(css(".outcome button", text: "Review"))
+  finish_thinking(tab)
+  tab.click("Ride from here")
+  tab.press("z")
+  expect score(tab) == ["0", "12", "12"] and tab.is_disabled("Undo")
 }
