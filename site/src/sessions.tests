@@ -20,6 +20,8 @@ with test_tabs, sound.Speaker = SilentSpeaker {}
 
 type Count = Int where 1 <= it <= 12
 
+type Mark = Int where 0 <= it <= 12
+
 type Exit = close | ride_from_here
 
 // Moves at random seldom deliver anything, so some steps follow the fastest route instead.
@@ -33,7 +35,7 @@ type Step =
   | ask_for_hint
   | rewind
   | watch_route(seconds: Count)
-  | review(mark: Count, then: Exit)
+  | review(mark: Mark, then: Exit)
   | reload
 
 // `moves` are those that haven't been taken back, and `offer` is the ride before a restart.
@@ -151,12 +153,19 @@ fn Session.review(edit self, mark: Int, exit: Exit) {
   verdicts = @verdicts()
   @expect_reviewed(verdicts.find_where(it => it is :costly(_, _) | :losing(_)) else 0, verdicts)
   clock = min(mark, @moves.size)
-  tap_mark(@tab, clock)
-  @tab.press("right")
+  tap_mark(@tab, max(clock, 1))
+  if clock > 0 { @tab.press("right") }
   @expect_reviewed(clock, verdicts)
   if exit == :close { return @tab.press("escape") }
   @tab.click("Ride from here")
-  @moves.truncate(clock)
+  if clock == 0 { @expect_restarted() } else { @moves.truncate(clock) }
+}
+
+fn Session.expect_restarted(edit self) {
+  if not @moves.is_empty() and not @position().is_won() { @offer = @moves }
+  @moves.clear()
+  expect commentary(@tab)
+    == if @offer is none { remark(@position()) } else { "Restarted. Undo brings your ride back." }
 }
 
 fn Session.take(edit self, step: Step) {
@@ -174,14 +183,7 @@ fn Session.take(edit self, step: Step) {
     }
     :restart => {
       @tab.press("r")
-      if not @moves.is_empty() and not @position().is_won() { @offer = @moves }
-      @moves.clear()
-      expect commentary(@tab)
-        == if @offer is none {
-          remark(@position())
-        } else {
-          "Restarted. Undo brings your ride back."
-        }
+      @expect_restarted()
     }
     :ask_for_hint => @ask_for_hint()
     :rewind => @rewind()
@@ -260,6 +262,22 @@ test "a session with every kind of step agrees with a plain list of moves" {
   ]
 
   play_session(number, steps, tighter_by: each(0, levels[number - 1].slack))
+}
+
+test "a ride of any kind that one press has cleared agrees with the model, whatever comes next" {
+  set_time_limit(120s)
+  ride = each(Step.dawdle(1), Step.head_for_the_doors(5), Step.dawdle(12), Step.finish)
+  press = each(Step.restart, Step.review(0, :ride_from_here))
+  next = each(
+    Step.undo,
+    Step.restart,
+    Step.dawdle(1),
+    Step.ride(:go(:north), :arrow_key),
+    Step.ask_for_hint,
+    Step.watch_route(2),
+    Step.reload,
+  )
+  play_session(1, [ride, press, next, :undo, :undo], tighter_by: 4)
 }
 
 test "a review agrees with the model at every position, on the way out and back" {

@@ -126,6 +126,15 @@ pub fn Trip.take_back_to(edit self, clock: Size) -> Bool {
   claim result == (old @moves.size > clock)
   claim @job == old @job and @moves == (old @moves)[..min(clock, old @moves.size)]
 
+  // Undo is offered a ride just if it was unfinished, and all of it has gone.
+  claim if not result {
+    identical(self, old self)
+  } else if @moves.is_empty() and not @job.round.start.is_won_by(old @moves) {
+    @dropped == old @moves
+  } else {
+    @dropped.is_empty()
+  }
+
   has_later_moves = @moves.size > clock
   while @moves.size > clock { _ = @take_back() }
   has_later_moves
@@ -140,14 +149,15 @@ pub fn undo_cancels_a_move(trip: Trip, move: Move) -> Bool {
   later.scene.ride == trip.scene.ride and later.earlier == trip.earlier
 }
 
-// However often an unfinished ride is restarted, one Undo gives back every move and the position.
-pub fn undo_cancels_restarts(trip: Trip, times: Int) -> Bool {
-  require times >= 1 and not trip.moves.is_empty() and not trip.is_delivered()
+// Whichever way an unfinished ride is cleared, and however often it's then restarted, one Undo gives
+// back every move and the position.
+pub fn undo_cancels_clearing(trip: Trip, is_from_review: Bool, restarts: Size) -> Bool {
+  require not trip.moves.is_empty() and not trip.is_delivered()
   claim result
 
   var later = trip
-  _ = later.restart()
-  for _ in 1..times {
+  _ = if is_from_review { later.take_back_to(0) } else { later.restart() }
+  for _ in 0..restarts {
     invariant later.job == trip.job and later.dropped == trip.moves
 
     _ = later.restart()
