@@ -45,7 +45,7 @@ claim never uses trip.Trip.resumed except [game.open, game.take_back]
 
 // Moves are only taken back or dropped by way of these.
 claim never uses trip.Trip.take_back except [game.take_back, game.rewind, game.take_back_to]
-claim never uses trip.Trip.restart except [game.start_over]
+claim never uses trip.Trip.restart except [game.start_over, game.take_back_to]
 claim never uses game.take_back_to except [review.ride_from_here]
 claim never uses review.ride_from_here except [review_controls.RideFromHere]
 

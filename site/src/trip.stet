@@ -121,7 +121,7 @@ pub fn Trip.take_back(edit self) -> Bool {
   true
 }
 
-// Takes back every move after this many. Returns false if there was none.
+// Takes back every move after this many, which for 0 is a restart. Returns false if there was none.
 pub fn Trip.take_back_to(edit self, clock: Size) -> Bool {
   claim result == (old @moves.size > clock)
   claim @job == old @job and @moves == (old @moves)[..min(clock, old @moves.size)]
@@ -135,6 +135,7 @@ pub fn Trip.take_back_to(edit self, clock: Size) -> Bool {
     @dropped.is_empty()
   }
 
+  if clock == 0 { return @restart() }
   has_later_moves = @moves.size > clock
   while @moves.size > clock { _ = @take_back() }
   has_later_moves
