@@ -1,5 +1,7 @@
 // The page has to be playable in a window of any shape. These tests run in Chromium.
 import test_tabs { BoundingBox, BrowserTab, css, open_blank_tab, open_tab, wait }
+import ./controls { names }
+import ./helpers { moves }
 import ./levels { levels }
 import ./player {
   SilentSpeaker, commentary, finish_planning, finish_thinking, hint, open_review, ride, score,
@@ -169,14 +171,14 @@ test "a tighter win's four buttons are in sight and apart, on a phone either way
 
 test "a tighter caption takes no more room than the usual one, and keeps clear of Best" {
   set_time_limit(120s)
-  (usual, moves) = each(("/?round=3", 15), ("/?round=12", 3), ("/?jam=54321", 5))
+  (usual, spare) = each(("/?round=3", 15), ("/?round=12", 3), ("/?jam=54321", 5))
   tab = open_tab(usual)
   finish_planning(tab)
   scores = `{"fewest_moves":{"Hold the Line":20,"Rush Hour":34,"Jam 54321":30}}`
   tab.store(:local, "ride-the-gap.scores", scores)
   sizes = [(320, 568), (390, 800), (640, 360), (800, 600), (1280, 800)]
   var places = List<List<BoundingBox>>()
-  for address in [usual, "{usual}&tighter={moves}"] {
+  for address in [usual, "{usual}&tighter={spare}"] {
     tab.visit(address)
     finish_planning(tab)
     expect score(tab).size == 3
@@ -187,7 +189,7 @@ test "a tighter caption takes no more room than the usual one, and keeps clear o
     }
   }
 
-  expect tab.has_text(css(".title p"), "tighter by {moves}")
+  expect tab.has_text(css(".title p"), "tighter by {spare}")
   expect places[..sizes.size] == places[sizes.size..]
 }
 
@@ -254,4 +256,45 @@ test "a wide window of any size shows all that a rider needs" (
 ) {
   set_time_limit(120s)
   expect_all_in_sight(open_tab("/?round={number}"), max(640, height + 1) + excess, height)
+}
+
+// An upright window shows the orders too, and its map and riding buttons stay large enough to use.
+fn expect_playable_upright(tab: BrowserTab, width: Int, height: Int) {
+  expect_all_in_sight(tab, width, height)
+  rest = tab.bounding_boxes(css(".board, .commentary, .title, .controls"))
+  for order in tab.bounding_boxes(css(".ticket")) {
+    expect is_within(order, width, height) and not rest.any(box => box.overlaps(order))
+  }
+
+  expect tab.bounding_box(css(".board")).width >= 300.0
+  expect tab.bounding_boxes(css(".pad button")).all(box => box.width >= 44.0 and box.height >= 44.0)
+  expect not tab.overflows_horizontally(css("html, .ticket, .tools, .tools button"))
+}
+
+const short_phones: List<(Int, Int)> = [(360, 550), (375, 553), (390, 664), (600, 700)]
+
+test "a short phone held upright shows all that a rider needs" {
+  set_time_limit(120s)
+  address = each("/?round=1", "/?round=12", "/?round=12&tighter=2", "/?jam=20270109")
+  tab = open_on_device(address, each(false, true))
+  finish_planning(tab)
+  for (width, height) in short_phones { expect_playable_upright(tab, width, height) }
+}
+
+test "on a short phone, the buttons stay still for a whole ride, and the card's are in sight" {
+  set_time_limit(120s)
+  (width, height) = short_phones[each(0..short_phones.size)]
+  tab = open_on_device("/?round=12", each(false, true))
+  tab.resize(width, height)
+  tab.set_frame_rate(4)
+  buttons = tab.bounding_boxes(css(".controls button"))
+  for move in moves(levels[11].route) {
+    tab.click(names(move).label)
+    expect tab.bounding_boxes(css(".controls button")) == buttons
+  }
+
+  wait(2s)
+  expect_playable_upright(tab, width, height)
+  card = tab.bounding_boxes(css(".outcome button"))
+  expect card.size == 4 and card.all(box => is_within(box, width, height))
 }
