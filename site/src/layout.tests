@@ -49,7 +49,7 @@ test "on a phone, Stop appears just where Show route was tapped" {
 
 test "the buttons stay where they are, whatever the page has to say" {
   set_time_limit(120s)
-  (width, height) = each((320, 900), (390, 900), (1280, 900), (640, 360))
+  (width, height) = each((320, 900), (390, 900), (1280, 900), (640, 360), (360, 550))
   tab = open_in(width, height)
   tab.set_frame_rate(4)
   buttons = tab.bounding_box(css(".controls"))
@@ -297,4 +297,45 @@ test "on a short phone, the buttons stay still for a whole ride, and the card's 
   expect_playable_upright(tab, width, height)
   card = tab.bounding_boxes(css(".outcome button"))
   expect card.size == 4 and card.all(box => is_within(box, width, height))
+}
+
+// The sizes include both sides of each change of layout, and windows that are all but square.
+fn expect_playable_in_upright_windows(tab: BrowserTab) {
+  for height in [550, 599, 600, 699, 700, 739, 740, 801, 1400] {
+    for width in [360, 499, 640, 799, 800, height - 1] {
+      if width < height { expect_playable_upright(tab, width, height) }
+    }
+  }
+}
+
+test "any upright window shows all that a rider needs, with the widest map or the longest name" {
+  set_time_limit(120s)
+  tab = open_on_device(each("/?round=1", "/?jam=-9223372036854775808&tighter=5"), each(false, true))
+  tab.store(:local, "ride-the-gap.scores", `{"fewest_moves":{"Jam -9223372036854775808":30}}`)
+  finish_planning(tab)
+  expect_playable_in_upright_windows(tab)
+}
+
+test "any upright window shows all that a rider needs, with Rewind or the longest line" {
+  set_time_limit(120s)
+  tab = open_on_device("/?round=7", each(false, true))
+  tab.set_frame_rate(4)
+  ride(tab, "...")
+  expect hint(tab).ends_with("Rewind")
+  expect_playable_in_upright_windows(tab)
+  tab.click("Show route")
+  expect_playable_in_upright_windows(tab)
+  expect tab.is_visible("Stop")
+}
+
+type UprightWidth = Int where 360 <= it <= 1100
+type UprightExcess = Int where 0 <= it <= 500
+
+test "an upright window of any size shows all that a rider needs" (
+  number: Level,
+  width: UprightWidth,
+  excess: UprightExcess,
+) {
+  set_time_limit(120s)
+  expect_playable_upright(open_tab("/?round={number}"), width, max(550, width + 1) + excess)
 }
