@@ -90,6 +90,18 @@ dialog > header h2 { margin: 0; }
   .commentary { min-height: 2.8em; margin-top: 0.45rem; font-size: 0.9rem; line-height: 1.4; }
 }
 
+/* In an upright window, the map gives way so that the riding buttons under it are in sight.
+   `--rest` is the height of all that has to show with it. */
+@media (360px <= width < 800px) and (orientation: portrait) {
+  .map { --rest: 26.5rem; max-width: max(302px, (100svh - var(--rest)) * 1.21); }
+
+  @media (height < 740px) {
+    .page > header { height: 2.75rem; }
+    main { gap: 0.35rem; }
+    .map { --rest: 19rem; }
+  }
+}
+
 /* In a small window that's wide, such as a phone on its side, the buttons are beside the map, and
    only the tip and the key may need scrolling to. The map leaves room for the header and its line. */
 @media (640px <= width < 800px) and (orientation: landscape), (width >= 640px) and (height < 600px) {
@@ -101,6 +113,11 @@ dialog > header h2 { margin: 0; }
   }
   .map { max-width: none; }
   .title, .score { gap: 0.65rem; }
+}
+
+/* Neither of those two layouts has room for another line. */
+@media (360px <= width < 800px) and (orientation: portrait),
+  (640px <= width < 800px) and (orientation: landscape), (width >= 640px) and (height < 600px) {
   .title h2 { white-space: nowrap; }
   /* Rewind stays beside the words when they wrap, and not over them. */
   .commentary { display: flex; align-items: center; justify-content: center; }

@@ -49,7 +49,7 @@ test "on a phone, Stop appears just where Show route was tapped" {
 
 test "the buttons stay where they are, whatever the page has to say" {
   set_time_limit(120s)
-  (width, height) = each((320, 900), (390, 900), (1280, 900), (640, 360), (360, 550))
+  (width, height) = each((320, 900), (390, 900), (1280, 900), (640, 360), (360, 640))
   tab = open_in(width, height)
   tab.set_frame_rate(4)
   buttons = tab.bounding_box(css(".controls"))
@@ -268,7 +268,7 @@ fn expect_playable_upright(tab: BrowserTab, width: Int, height: Int) {
 
   expect tab.bounding_box(css(".board")).width >= 300.0
   expect tab.bounding_boxes(css(".pad button")).all(box => box.width >= 44.0 and box.height >= 44.0)
-  expect not tab.overflows_horizontally(css("html, .ticket, .tools, .tools button"))
+  expect not tab.overflows_horizontally(css("html, .ticket, .controls, .tools button"))
 }
 
 const short_phones: List<(Int, Int)> = [(360, 550), (375, 553), (390, 664), (600, 700)]

@@ -28,6 +28,10 @@
   .due, .heat { grid-column: 1 / -1; }
   .heat { height: 4px; margin-top: 0.15rem; }
 
+  @media (width >= 360px) and (orientation: portrait) and (height < 740px) {
+    .ticket { padding-block: 0.2rem 0.3rem; line-height: 1.25; }
+  }
+
   @container (width < 340px) {
     .ticket { grid-template-columns: 1.2rem 1fr; padding-inline: 0.3rem; font-size: 0.7rem; }
   }
