@@ -52,7 +52,10 @@ async function readInk(png, selector) {
 }
 
 async function ink(tab, selector) {
-  await tab.run(() => document.getAnimations().forEach((animation) => animation.finish()));
+  await tab.run(() => {
+    const ends = (animation) => animation.effect.getComputedTiming().endTime < Infinity;
+    for (const animation of document.getAnimations().filter(ends)) animation.finish();
+  });
   return tab.run(readInk, (await tab.send("Page.captureScreenshot")).data, selector);
 }
 
@@ -102,5 +105,39 @@ for (const theme of themes) {
       await openDialog(tab, "Rounds");
       assert.deepEqual(await stars(tab, ".level"), ["ooo", "*oo", ...Array(10).fill("ooo")]);
       await expectReadable(tab, ".level .name");
+    }));
+}
+
+for (const theme of themes.filter(({ forced }) => forced === "active")) {
+  test(`in ${theme.name}, every word can be read, and each score has its own stars`, () =>
+    withTheme(theme, async (tab) => {
+      const words = (within) => `${within} *:not(svg *, :disabled, :disabled *, .sr-only)`;
+      await openAndRide(tab, "?round=1", "..>.<<v^<<<v");
+      assert.deepEqual(await stars(tab, ".outcome"), ["***"]);
+      await openAndRide(tab, "?round=2&tighter=2", "vv>v.^^.>.<<.<<.^");
+      assert.deepEqual(await stars(tab, ".outcome"), ["**o"]);
+      await expectReadable(tab, words(".page"));
+
+      await openAndRide(tab, "?round=1&tighter=4", ".".repeat(11));
+      await expectReadable(tab, words(".page"));
+      for (const label of ["Rounds", "How to play"]) {
+        await openDialog(tab, label);
+        await expectReadable(tab, words("dialog"));
+        if (label === "Rounds") {
+          assert.deepEqual((await stars(tab, ".level")).slice(0, 3), ["***", "**o", "ooo"]);
+        }
+        await tab.run(() => document.querySelector("dialog [aria-label=Close]").click());
+        await tab.expectSoon(() => document.querySelector("dialog"), null);
+      }
+
+      // This review has each kind of mark, and each takes its turn as the current one.
+      await tab.press("v");
+      await tab.expectSoon(() => document.querySelector(".mark.late") !== null, true);
+      await tab.press("ArrowLeft");
+      for (const sign of ["✓", "+1", "×", "–"]) {
+        await tab.expectSoon(() => document.querySelector(".mark[aria-current] b").textContent, sign);
+        await expectReadable(tab, words(".page"));
+        await tab.press("ArrowRight");
+      }
     }));
 }
