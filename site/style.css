@@ -133,3 +133,14 @@ dialog > header h2 { margin: 0; }
 @media (prefers-reduced-motion: reduce) {
   * { animation-duration: 0s !important; animation-delay: 0s !important; transition: none !important; }
 }
+
+/* Stet's look gives the current item a high-contrast theme's text color for selections, and lets it
+   keep the backgrounds of this page, on which that can't be read. So it gets an outline instead. */
+@media (forced-colors: active) {
+  button:is([aria-current="true"], [aria-current="step"]) {
+    forced-color-adjust: auto;
+    border-color: Highlight;
+    color: ButtonText;
+  }
+  button:is([aria-current="true"], [aria-current="step"]):not(:focus-visible) { outline: 2px solid Highlight; }
+}

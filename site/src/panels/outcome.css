@@ -26,7 +26,7 @@
 .outcome p { margin: 0 0 0.4rem; color: var(--quiet); }
 .outcome .row { justify-content: center; }
 
-.stars { color: #484c73; line-height: 1; white-space: nowrap; }
+.stars { color: #8f94c2; line-height: 1; white-space: nowrap; }
 .earned { color: var(--taxi); }
 .outcome .stars { font-size: clamp(2rem, 6vw, 3rem); }
 .outcome .earned { display: inline-block; animation: pop 350ms 550ms backwards; }
