@@ -3,6 +3,7 @@ import ./notation
 import ./round { Round }
 
 // The route is a shortest one, and each deadline is `slack` moves after it reaches that doorway.
+// The tip has to be true on tighter deadlines too.
 pub data Level { name: Text, tip: Text, slack: Size, street: Text, route: Text }
 
 // Replays the level's route, which sets its deadlines.
@@ -190,7 +191,7 @@ pub const levels: List<Level> = [
   },
   Level {
     name: "Rush Hour",
-    tip: "Twelve crossings, and three moves to spare. Good luck.",
+    tip: "Twelve crossings, and tight deadlines. Good luck.",
     slack: 3,
     street: """
       ## ## ## ## vv ^@ ## ## ## ## ##
