@@ -1,7 +1,8 @@
 // No tip or caption is false when its round opens.
-import test_tabs { css, open_tab }
+import clock { FakeClock }
+import test_tabs { BrowserTab, css, open_blank_tab, open_tab, wait }
 import ./levels { levels }
-import ./player { SilentSpeaker }
+import ./player { SilentSpeaker, follow, heading, ride }
 import ./sound
 
 with test_tabs, sound.Speaker = SilentSpeaker {}
@@ -47,4 +48,39 @@ test "whatever a round's tip counts is right, at every tightness" {
     expect counts_of("crossing", tip).all(count => count == tab.count(css(".board .crossing")))
     expect counts_of("doorway", tip).all(count => count == tab.count(css(".board .doorway")))
   }
+}
+
+// This is 23:50 UTC on 2027-01-09.
+fn late_evening() -> FakeClock { FakeClock { ms: 1_799_538_600_000 } }
+
+fn open_in_utc(address: Str) -> BrowserTab {
+  tab = open_blank_tab()
+  tab.set_time_zone("UTC")
+  follow(tab, address)
+  tab
+}
+
+const ninths_route = "....>>^>^^.v>>>>>>^.v<.vv>vvvv"
+const tenths_route = "<..<<<v^<<<...vv>><v<<"
+
+test "today's jam is a daily one once it's tightened after midnight" with Clock = late_evening() {
+  set_time_limit(120s)
+  tab = open_in_utc("/?jam=20270109")
+  expect heading(tab)[0] == "Today's jam"
+  ride(tab, ninths_route)
+  wait(20m)
+  tab.click("Tighter")
+  expect heading(tab)[0] == "Daily jam, tighter by 2"
+  tab.back()
+  expect heading(tab)[0] == "Daily jam"
+}
+
+test "tomorrow's jam is today's once it's tightened after midnight" with Clock = late_evening() {
+  set_time_limit(120s)
+  tab = open_in_utc("/?jam=20270110&tighter=2")
+  expect heading(tab)[0] == "Daily jam, tighter by 2"
+  ride(tab, tenths_route)
+  wait(20m)
+  tab.click("Tighter")
+  expect heading(tab)[0] == "Today's jam, tighter by 4"
 }
