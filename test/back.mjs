@@ -51,3 +51,27 @@ await withTab(async (tab) => {
   await tab.click("Close");
   await tab.expectShown("?round=1", 5);
 });
+
+// Waking the page opens its jam again, perhaps on another day.
+await withTab(async (tab) => {
+  const caption = () => document.querySelector(".title p")?.textContent;
+  function setClock() {
+    const realNow = Date.now;
+    window.clockShift = new Date(2027, 0, 9, 23, 50) - realNow();
+    Date.now = () => realNow() + window.clockShift;
+  }
+
+  await tab.send("Page.enable");
+  await tab.send("Page.addScriptToEvaluateOnNewDocument", { source: `(${setClock})()` });
+  await tab.visit("?jam=20270109");
+  await tab.expectSoon(caption, "Today's jam");
+  await tab.run(() => {
+    window.wasLeft = true;
+    window.clockShift += 20 * 60_000;
+  });
+  await tab.visit("?round=1");
+  await tab.expectShown("?round=1", 0);
+  await tab.run(() => history.back());
+  await tab.expectSoon(caption, "Daily jam");
+  assert(await tab.run(() => window.wasLeft), "The page was loaded afresh, so this tried nothing.");
+});

@@ -1,8 +1,8 @@
 // No tip or caption is false when its round opens.
 import clock { FakeClock }
-import test_tabs { BrowserTab, css, open_blank_tab, open_tab, wait }
+import test_tabs { BrowserTab, css, open_blank_tab, open_tab, role, wait }
 import ./levels { levels }
-import ./player { SilentSpeaker, follow, heading, ride }
+import ./player { SilentSpeaker, finish_planning, follow, heading, open_review, ride }
 import ./sound
 
 with test_tabs, sound.Speaker = SilentSpeaker {}
@@ -83,4 +83,50 @@ test "tomorrow's jam is today's once it's tightened after midnight" with Clock =
   wait(20m)
   tab.click("Tighter")
   expect heading(tab)[0] == "Today's jam, tighter by 4"
+}
+
+type Way =
+  | back
+  | forward
+  | reload
+  | link
+  | shared_link
+  | refused_link
+  | rounds_while_riding
+  | rounds_in_review
+  | rounds_after_winning
+
+test "however a jam opens after midnight, its caption goes by the new date"
+    with Clock = late_evening() {
+  set_time_limit(120s)
+  way = Way.all[each(0..Way.all.size)]
+  tab = open_in_utc("/?jam=20270110")
+  match way {
+    :back | :forward => {
+      ride(tab, tenths_route)
+      tab.click("Tighter")
+      if way == :forward { tab.back() }
+    }
+    :rounds_after_winning => ride(tab, tenths_route)
+    else => ride(tab, "<")
+  }
+
+  if way == :rounds_in_review { open_review(tab) }
+  expect heading(tab)[0].starts_with("Daily jam")
+  wait(20m)
+  match way {
+    :back => tab.back()
+    :forward => tab.forward()
+    :reload => tab.reload()
+    :link => tab.visit("/?jam=20270110&tighter=1")
+    :shared_link => tab.visit("/?jam=20270110&ride=l")
+    :refused_link => tab.visit("/?jam=20270110&tighter=9")
+    :rounds_while_riding | :rounds_in_review | :rounds_after_winning => {
+      tab.click("Rounds")
+      tab.click(role(:button, "Today's jam"))
+    }
+  }
+
+  finish_planning(tab)
+  expect heading(tab)[0].starts_with("Today's jam")
 }
