@@ -21,6 +21,9 @@ pub var is_planning = false
 // This is the open round on its usual deadlines, so a jam isn't made up again for each tightness.
 var opened: Job? = none
 
+// This is the day on which a round was last opened or chosen, which a jam's caption goes by.
+pub var opened_on = todays_number()
+
 task follow_address {
   // This closes any review, so nothing else in the address may start it again.
   restart on asked_source(), router.query("tighter"), router.query("ride")
@@ -37,6 +40,7 @@ task follow_address {
   usual = await usual_job(source)
   asked = on_asked_deadlines(usual)
   job = asked else usual
+  @opened_on = todays_number()
 
   // Opening a round replaces this tab's ride with the kept one, which a link alone mustn't do.
   if is_new or job.tighter_by != game.job.tighter_by { game.open(job) }
@@ -69,6 +73,7 @@ task catch_up {
     await Window.wait_for(["pagehide"])
     await Window.wait_for(["pageshow"])
     if not review.is_shared { review.close() }
+    @opened_on = todays_number()
     game.open(game.job)
   }
 }
@@ -90,10 +95,7 @@ fn plan_jam(number: Int) -> Job {
   var attempt = 0
   loop {
     await sleep(1ms)
-    if attempt_jam(number, attempt) is some(round) {
-      return jam_job(number, round, number == todays_number())
-    }
-
+    if attempt_jam(number, attempt) is some(round) { return jam_job(number, round) }
     attempt += 1
   }
 }
@@ -112,6 +114,7 @@ pub fn random_jam() -> Source { :jam(first_random_jam + Random.below(random_jams
 pub fn go_to(source: Source) {
   // The address may be the same as it was, and then nothing else would open the round.
   if game.job.source == source and game.job.tighter_by == 0 {
+    @opened_on = todays_number()
     if review.is_open { review.close() } else { game.reopen() }
   }
 

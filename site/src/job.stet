@@ -7,41 +7,30 @@ import ./round { Round }
 pub type Source = level(Int) | jam(Int)
 
 // The round's deadlines are `tighter_by` moves sooner than the source's usual ones.
-pub data Job {
-  source: Source,
-  caption: Text,
-  name: Text,
-  tip: Text,
-  round: Round,
-  tighter_by: Int = 0,
-}
+pub data Job { source: Source, name: Text, tip: Text, round: Round, tighter_by: Int = 0 }
 
 pub fn level_job(number: Int) -> Job {
   require 1 <= number <= levels.size
 
   level = levels[number - 1]
-  Job {
-    source: :level(number),
-    caption: "Round {number} of {levels.size}",
-    name: level.name,
-    tip: level.tip,
-    round: level.round(),
-  }
+  Job { source: :level(number), name: level.name, tip: level.tip, round: level.round() }
 }
 
-pub fn jam_job(number: Int, take round: Round, is_todays: Bool) -> Job {
+pub fn jam_job(number: Int, take round: Round) -> Job {
   Job {
     source: :jam(number),
-    caption: if is_todays {
-      "Today's jam"
-    } else if is_date(number) {
-      "Daily jam"
-    } else {
-      "Random jam"
-    },
     name: "Jam {number}",
     tip: "This page's address gives everyone the same jam, so you can send it to a friend.",
     round,
+  }
+}
+
+// A job may be opened again on another day, so its caption isn't kept with it.
+pub fn Job.caption(self, todays_number: Int) -> Text {
+  match @source {
+    :level(number) => "Round {number} of {levels.size}"
+    :jam(number) if number == todays_number => "Today's jam"
+    :jam(number) => if is_date(number) { "Daily jam" } else { "Random jam" }
   }
 }
 

@@ -1,14 +1,17 @@
 // The round's name, its score so far and its tip.
+import ../dispatch
 import ../game
 import ../scores
 
 pub view Briefing(moves: Int) {
+  live caption = game.job.caption(dispatch.opened_on)
+
   <div class="title">
     <hgroup>
       if game.job.tighter_by == 0 {
-        <p>{game.job.caption}</p>
+        <p>{@caption}</p>
       } else {
-        <p class="tighter">"{game.job.caption}, tighter by {game.job.tighter_by}"</p>
+        <p class="tighter">"{@caption}, tighter by {game.job.tighter_by}"</p>
       }
       <h2>{game.job.name}</h2>
     </hgroup>
