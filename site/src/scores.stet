@@ -1,6 +1,7 @@
 // The fewest moves in which each round has been finished, kept in the browser.
 import json { Json }
 import storage
+import ./job { Job, level_job }
 import ./levels { levels }
 import ./trip { Trip }
 
@@ -9,7 +10,16 @@ Scores is Json
 
 live saved = storage.slot("ride-the-gap.scores", Scores {})
 
-pub fn best(round_name: Str) -> Int? { @saved.value.fewest_moves.get(round_name) }
+pub fn best(job: Job) -> Int? { @saved.value.best(job) }
+
+// A round's Best goes by its own saved score alone, and is never below par.
+fn Scores.best(self, job: Job) -> Int? {
+  spec score = @fewest_moves.get(job.name)
+  claim result is none or result == score
+  claim (result is not none) == (score is some(moves) and moves >= job.round.par())
+
+  @fewest_moves.get(job.name)
+}
 
 pub fn record(trip: Trip) {
   proved require trip.job.round.start.is_won_by(trip.moves)
@@ -21,7 +31,7 @@ pub fn record(trip: Trip) {
 fn Scores.add(edit self, trip: Trip) {
   spec name = trip.job.name
   spec moves = trip.moves.size
-  claim @fewest_moves.get(name) == min(moves, (old @fewest_moves).get(name) else moves)
+  claim @fewest_moves.get(name) == min(moves, (old @best(trip.job)) else moves)
   claim every other: Text {
     other == name or @fewest_moves.get(other) == (old @fewest_moves).get(other)
   }
@@ -32,5 +42,9 @@ fn Scores.add(edit self, trip: Trip) {
 
 // Returns the number of the first level that hasn't been finished, or 1 if they all have.
 pub fn next_level() -> Int {
-  (levels.find_where(level => best(level.name) is none) else 0) + 1
+  for number in 1..=levels.size {
+    if best(level_job(number)) is none { return number }
+  }
+
+  1
 }

@@ -1,6 +1,6 @@
 // A damaged score counts as none, and harms no other.
 import test_tabs { BrowserTab, css, open_blank_tab }
-import ./player { SilentSpeaker, heading, ride, score, slow_route }
+import ./player { SilentSpeaker, follow, heading, ride, score, slow_route }
 import ./sound
 
 with test_tabs, sound.Speaker = SilentSpeaker {}
@@ -40,4 +40,99 @@ test "a score on par stands, before and after a slower win" {
   expect score(tab) == ["0", "12", "12"]
   ride(tab, slow_route)
   expect score(tab) == ["14", "12", "12"]
+}
+
+type Offset = Int where -20 <= it <= 20
+
+// A number is given by how far it is from the round's par.
+type Entry =
+  | missing
+  | whole(Offset)
+  | whole_with_point(Offset)
+  | fraction(Offset)
+  | quoted(Offset)
+  | junk(Junk)
+
+table Junk        | text: Str {
+  word            | `"x"`
+  nothing         | "null"
+  truth           | "true"
+  list            | "[20]"
+  object          | `{"Oncoming":20,"Oncoming":21}`
+  half_a_letter   | `"\ud800"`
+  huge            | "1e999"
+  hugely_negative | "-99999999999999999999"
+  quoted_huge     | `"9007199254740993"`
+}
+
+fn Entry.text(self, par: Int) -> Text? {
+  match self {
+    :missing => none
+    :whole(offset) => "{par + offset}"
+    :whole_with_point(offset) => "{par + offset}.0"
+    :fraction(offset) => "{par + offset}.5"
+    :quoted(offset) => "\"{par + offset}\""
+    :junk(junk) => junk.text
+  }
+}
+
+fn Entry.best(self, par: Int) -> Int? {
+  if self is :whole(offset) | :whole_with_point(offset) and offset >= 0 {
+    par + offset
+  } else {
+    none
+  }
+}
+
+const pars = [12, 16, 18]
+
+fn expect_bests(tab: BrowserTab, bests: [Int?]) {
+  for i, best in bests {
+    tab.visit("/?round={i + 1}")
+    expect score(tab).get(2)?.to_int() == best
+  }
+
+  expect stars(tab) == [0, 1, 2].map(i => match bests[i].map(moves => moves - pars[i]) {
+    none => 0
+    some(0) => 3
+    some(1 | 2) => 2
+    some(_) => 1
+  })
+}
+
+test "each round goes by its own saved score, before and after a win" (
+  first: Entry,
+  second: Entry,
+  third: Entry,
+) {
+  set_time_limit(120s)
+  var members = List<Text>(), bests = List<Int?>()
+  for i, entry in [first, second, third] {
+    if entry.text(pars[i]) is some(text) { members.push("\"{levels[i].name}\":{text}") }
+    bests.push(entry.best(pars[i]))
+  }
+
+  tab = open_with(members.join(","))
+  expect tab.address() == "/?round={(bests.find_where(best => best is none) else 3) + 1}"
+  expect_bests(tab, bests)
+  tab.visit("/?round=1")
+  ride(tab, slow_route)
+  bests[0] = min(14, bests[0] else 14)
+  expect_bests(tab, bests)
+}
+
+test "a score that's repeated or nested deeply leaves the others alone" {
+  damage = each(`1,"First Shift":2`, "[".repeat(5000) + "]".repeat(5000))
+  tab = open_with(`"First Shift":` + damage + `,"Oncoming":16`)
+  ride(tab, slow_route)
+  expect_bests(tab, [14, 16, none])
+}
+
+test "a jam's score goes by the jam's own par, and outlasts another round's win" {
+  set_time_limit(120s)
+  (moves, shown) = each((29, "0 30"), (30, "0 30 30"))
+  tab = open_with(`"First Shift":"x","Jam 20270109":` + "{moves}")
+  ride(tab, slow_route)
+  follow(tab, "/?jam=20270109&tighter=2")
+  expect score(tab).join(" ") == shown
 }

@@ -18,7 +18,7 @@ pub view Briefing(moves: Int) {
     <dl class="score">
       <div><dt>"Moves"</dt><dd>"{moves}"</dd></div>
       <div><dt>"Par"</dt><dd>"{game.job.round.par()}"</dd></div>
-      if scores.best(game.job.name) is some(best) {
+      if scores.best(game.job) is some(best) {
         <div><dt>"Best"</dt><dd>"{best}"</dd></div>
       }
     </dl>

@@ -2,8 +2,8 @@
 import icons { Icon }
 import ../dispatch
 import ../game
-import ../job { Source }
-import ../levels { Level, levels }
+import ../job { Source, level_job }
+import ../levels { levels }
 import ../picture/thumbnail { Thumbnail }
 import ../round { stars_for }
 import ../scores
@@ -26,15 +26,15 @@ pub view Picker(on.close) {
       </button>
     </div>
     <div class="levels">
-      for i, level in levels key i {
-        <LevelButton number={i + 1} level={level} on.choose={choose(:level(i + 1))}/>
+      for number in 1..=levels.size {
+        <LevelButton number={number} on.choose={choose(:level(number))}/>
       }
     </div>
   </Modal>
 }
 
-view LevelButton(number: Int, level: Level, on.choose) {
-  live round = level.round()
+view LevelButton(number: Int, on.choose) {
+  live job = level_job(number)
   live is_current = game.job.source == :level(number)
 
   <button
@@ -43,8 +43,8 @@ view LevelButton(number: Int, level: Level, on.choose) {
     autofocus={@is_current}
     on.click={on.choose()}
   >
-    <Thumbnail streets={@round.start.traffic.streets}/>
-    <span class="name">"{number}. {level.name}"</span>
-    <StarRow stars={scores.best(level.name).map(moves => stars_for(moves, @round.par()))}/>
+    <Thumbnail streets={@job.round.start.traffic.streets}/>
+    <span class="name">"{number}. {@job.name}"</span>
+    <StarRow stars={scores.best(@job).map(moves => stars_for(moves, @job.round.par()))}/>
   </button>
 }
