@@ -8,7 +8,26 @@ import ./trip { Trip }
 data Scores { fewest_moves: Map<Text, Int> = Map() }
 Scores is Json
 
-live saved = storage.slot("ride-the-gap.scores", Scores {})
+live saved = storage.slot("ride-the-gap.scores", Scores {}, from_text: read_scores)
+
+fn read_scores(text: Str) -> Scores? { json.try_decode<Scores>(try without_damaged_scores(text)) }
+
+// Drops each score that isn't a whole number, since one would make them all unreadable.
+fn without_damaged_scores(text: Str) -> Text? {
+  options = json.Options { allow_duplicates: true, keep_deeper_raw: true }
+  document = json.parse_with(text, options) catch _ { return none }
+  var whole = Map<Text, Int>()
+  for member in try document.at("fewest_moves").as_object() {
+    if whole_number(member.value) is some(moves) { whole[member.name] = moves }
+  }
+
+  json.fill(`{"fewest_moves": ?}`, whole)
+}
+
+fn whole_number(node: json.Node) -> Int? {
+  if node.value() is not :number(_) { return none }
+  node.decimal(Int.min_value(), Int.max_value(), 0) catch _ { none }
+}
 
 pub fn best(job: Job) -> Int? { @saved.value.best(job) }
 
@@ -18,7 +37,8 @@ fn Scores.best(self, job: Job) -> Int? {
   claim result is none or result == score
   claim (result is not none) == (score is some(moves) and moves >= job.round.par())
 
-  @fewest_moves.get(job.name)
+  moves = try @fewest_moves.get(job.name)
+  if moves >= job.round.par() { moves } else { none }
 }
 
 pub fn record(trip: Trip) {
@@ -27,7 +47,8 @@ pub fn record(trip: Trip) {
   @saved.change(it => it.add(trip))
 }
 
-// The trip's round keeps the fewer moves of the two, and no other round's score is touched.
+// The trip's round keeps the fewer of its moves and any Best, and no other round's score is
+// touched.
 fn Scores.add(edit self, trip: Trip) {
   spec name = trip.job.name
   spec moves = trip.moves.size
@@ -37,7 +58,7 @@ fn Scores.add(edit self, trip: Trip) {
   }
 
   clock = trip.ride().clock
-  @fewest_moves[trip.job.name] = min(clock, @fewest_moves.get(trip.job.name) else clock)
+  @fewest_moves[trip.job.name] = min(clock, @best(trip.job) else clock)
 }
 
 // Returns the number of the first level that hasn't been finished, or 1 if they all have.
