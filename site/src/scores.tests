@@ -1,14 +1,17 @@
 // A damaged score counts as none, and harms no other.
 import test_tabs { BrowserTab, css, open_blank_tab }
+import ./helpers { moves }
 import ./player { SilentSpeaker, follow, heading, ride, score, slow_route }
 import ./sound
 
 with test_tabs, sound.Speaker = SilentSpeaker {}
 
+fn saved_text(members: Str) -> Text { `{"fewest_moves":{` + members + "}}" }
+
 // Opens an address that names no round, in a browser that has these members saved as its scores.
 fn open_with(members: Str) -> BrowserTab {
   tab = open_blank_tab()
-  tab.store(:local, "ride-the-gap.scores", `{"fewest_moves":{` + members + "}}")
+  tab.store(:local, "ride-the-gap.scores", saved_text(members))
   tab.visit("/")
   tab
 }
@@ -92,12 +95,23 @@ fn expect_bests(tab: BrowserTab, bests: [Int?]) {
     expect score(tab).get(2)?.to_int() == best
   }
 
-  expect stars(tab) == [0, 1, 2].map(i => match bests[i].map(moves => moves - pars[i]) {
+  expect stars(tab) == [0, 1, 2].map(i => match bests[i].map(best => best - pars[i]) {
     none => 0
     some(0) => 3
     some(1 | 2) => 2
     some(_) => 1
   })
+}
+
+// Returns the members that save these entries for the first three rounds, and the Best of each.
+fn written(entries: [Entry]) -> (Text, List<Int?>) {
+  var members = List<Text>(), bests = List<Int?>()
+  for i, entry in entries {
+    if entry.text(pars[i]) is some(text) { members.push("\"{levels[i].name}\":{text}") }
+    bests.push(entry.best(pars[i]))
+  }
+
+  (members.join(","), bests)
 }
 
 test "each round goes by its own saved score, before and after a win" (
@@ -106,19 +120,32 @@ test "each round goes by its own saved score, before and after a win" (
   third: Entry,
 ) {
   set_time_limit(120s)
-  var members = List<Text>(), bests = List<Int?>()
-  for i, entry in [first, second, third] {
-    if entry.text(pars[i]) is some(text) { members.push("\"{levels[i].name}\":{text}") }
-    bests.push(entry.best(pars[i]))
-  }
+  (members, bests) = written([first, second, third])
+  jobs = [1, 2, 3].map(level_job)
+  var scores = read_scores(saved_text(members)) else panic("the scores are unreadable")
+  expect jobs.map(job => scores.best(job)) == bests
 
-  tab = open_with(members.join(","))
+  var trip = Trip(jobs[0])
+  for move in moves(slow_route) { expect trip.play(move) }
+  scores.add(trip)
+  reloaded = read_scores(json.encode(scores)) else panic("the new scores are unreadable")
+  expect jobs.map(job => reloaded.best(job)) == [min(14, bests[0] else 14), bests[1], bests[2]]
+}
+
+test "the page shows each round's own saved score, before and after a win" {
+  set_time_limit(120s)
+  entries: List<Entry> = each(
+    [Entry.whole(0), Entry.fraction(0), Entry.missing],
+    [Entry.whole(5), Entry.whole_with_point(2), Entry.whole(-1)],
+    [Entry.junk(:object), Entry.quoted(0), Entry.whole(3)],
+  )
+  (members, bests) = written(entries)
+  tab = open_with(members)
   expect tab.address() == "/?round={(bests.find_where(best => best is none) else 3) + 1}"
   expect_bests(tab, bests)
   tab.visit("/?round=1")
   ride(tab, slow_route)
-  bests[0] = min(14, bests[0] else 14)
-  expect_bests(tab, bests)
+  expect_bests(tab, [min(14, bests[0] else 14), bests[1], bests[2]])
 }
 
 test "a score that's repeated or nested deeply leaves the others alone" {
@@ -130,8 +157,8 @@ test "a score that's repeated or nested deeply leaves the others alone" {
 
 test "a jam's score goes by the jam's own par, and outlasts another round's win" {
   set_time_limit(120s)
-  (moves, shown) = each((29, "0 30"), (30, "0 30 30"))
-  tab = open_with(`"First Shift":"x","Jam 20270109":` + "{moves}")
+  (number, shown) = each((29, "0 30"), (30, "0 30 30"))
+  tab = open_with(`"First Shift":"x","Jam 20270109":` + "{number}")
   ride(tab, slow_route)
   follow(tab, "/?jam=20270109&tighter=2")
   expect score(tab).join(" ") == shown
