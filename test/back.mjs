@@ -75,3 +75,31 @@ await withTab(async (tab) => {
   await tab.expectSoon(caption, "Daily jam");
   assert(await tab.run(() => window.wasLeft), "The page was loaded afresh, so this tried nothing.");
 });
+
+// "Ride from here" at the start is a restart, whose offer of Undo ends when the page is left.
+await withTab(async (tab) => {
+  const isOffered = () => document.querySelector(".commentary").textContent.startsWith("Restarted.");
+  async function clearRide() {
+    await tab.press("v");
+    await tab.expectSoon(() => document.querySelector(".review h3")?.textContent, "Your ride");
+    await tab.click("Ride from here");
+    await tab.expectSoon(isOffered, true);
+  }
+
+  await tab.visit("?round=1");
+  await tab.expectShown("?round=1", 0);
+  await tab.ride("..>");
+  await clearRide();
+  await tab.press("z");
+  await tab.expectShown("?round=1", 3);
+
+  await clearRide();
+  await tab.run(() => (window.wasLeft = true));
+  await tab.visit("?round=2");
+  await tab.expectShown("?round=2", 0);
+  await tab.run(() => history.back());
+  await tab.expectShown("?round=1", 0);
+  await tab.expectSoon(isOffered, false);
+  assert(await tab.run(() => document.querySelector("[aria-label=Undo]").disabled));
+  assert(await tab.run(() => window.wasLeft), "The page was loaded afresh, so this tried nothing.");
+});
