@@ -150,8 +150,8 @@ pub fn undo_cancels_a_move(trip: Trip, move: Move) -> Bool {
   later.scene.ride == trip.scene.ride and later.earlier == trip.earlier
 }
 
-// Whichever way an unfinished ride is cleared, and however often it's then restarted, one Undo gives
-// back every move and the position.
+// Whichever way an unfinished ride is cleared, and however often it's then restarted, one Undo
+// gives back every move and the position.
 pub fn undo_cancels_clearing(trip: Trip, is_from_review: Bool, restarts: Size) -> Bool {
   require not trip.moves.is_empty() and not trip.is_delivered()
   claim result
