@@ -2,7 +2,7 @@
 import clock { FakeClock }
 import test_tabs { BrowserTab, css, open_blank_tab, open_tab, role, wait }
 import ./levels { levels }
-import ./player { SilentSpeaker, finish_planning, follow, heading, open_review, ride }
+import ./player { SilentSpeaker, finish_planning, follow, heading, open_review, ride, score }
 import ./sound
 
 with test_tabs, sound.Speaker = SilentSpeaker {}
@@ -129,4 +129,21 @@ test "however a jam opens after midnight, its caption goes by the new date"
 
   finish_planning(tab)
   expect heading(tab)[0].starts_with("Today's jam")
+}
+
+test "a caption that's on show outlasts midnight, a review, a restart and Undo"
+    with Clock = late_evening() {
+  set_time_limit(120s)
+  tab = open_in_utc("/?jam=20270109")
+  always(
+    () => heading(tab)[0] == "Today's jam",
+    () => {
+      wait(20m)
+      ride(tab, "....>")
+      open_review(tab)
+      for key in ["v", "r", "z"] { tab.press(key) }
+    },
+  )
+
+  expect score(tab)[0] == "5"
 }

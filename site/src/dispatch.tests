@@ -1,5 +1,5 @@
 import test_tabs { becomes_true, css, open_blank_tab, open_tab, role, wait }
-import ./player { SilentSpeaker, dues, finish_planning, first_route, heading, ride, score }
+import ./player { SilentSpeaker, dues, finish_planning, first_route, follow, heading, ride, score }
 import ./sound
 
 with test_tabs, sound.Speaker = SilentSpeaker {}
@@ -218,4 +218,24 @@ test "a player whose score can't be saved is told so, and keeps the earlier ones
   expect tab.has_text(css("body"), "couldn't be saved")
   tab.visit("/?round=1")
   expect score(tab) == ["0", "12", "12"]
+}
+
+test "a jam in the address comes before a round, unless it isn't a number" {
+  set_time_limit(120s)
+  tab = open_tab("/?round=3&jam=7")
+  finish_planning(tab)
+  expect heading(tab)[1] == "Jam 7" and score(tab) == ["0", "25"]
+  expect dues(tab) == ["30 moves left", "15 moves left", "24 moves left"]
+  tab.visit("/?round=3&jam=x")
+  expect heading(tab) == ["Round 3 of 12", "Hold the Line"]
+}
+
+test "a number in the address may start with zeros" {
+  set_time_limit(120s)
+  tab = open_tab("/?round=1&tighter=02")
+  expect heading(tab)[0] == "Round 1 of 12, tighter by 2"
+  follow(tab, "/?jam=007")
+  ride(tab, ".")
+  follow(tab, "/?jam=7")
+  expect score(tab)[0] == "1"
 }

@@ -339,3 +339,38 @@ test "an upright window of any size shows all that a rider needs" (
   set_time_limit(120s)
   expect_playable_upright(open_tab("/?round={number}"), width, max(550, width + 1) + excess)
 }
+
+// A scrollbar takes no room on a touch screen, so the widths there are exact.
+test "an upright window's riding buttons take two rows just if it's short, and not too narrow" {
+  set_time_limit(120s)
+  tab = open_on_device("/?round=12", true)
+  for (width, height, has_two_rows, map_width) in [
+    (360, 550, true, 302.0),
+    (412, 739, true, 393.0),
+    (412, 740, false, 382.0),
+    (359, 640, false, 340.0),
+  ] {
+    tab.resize(width, height)
+    (down, left) = (tab.bounding_box("Down"), tab.bounding_box("Left"))
+    expect if has_two_rows { down.y == left.y } else { down.y > left.y }
+    expect tab.bounding_box(css(".board")).width.round() == map_width
+  }
+}
+
+test "a wide window's orders are in a row just if it's short, with the buttons beside the map" {
+  set_time_limit(120s)
+  tab = open_on_device("/?round=12", true)
+  for (height, is_row, map_width) in [(599, true, 458.0), (600, false, 408.0)] {
+    tab.resize(800, height)
+    [first, second, third] = tab.bounding_boxes(css(".ticket")) else panic("not three orders")
+    expect if is_row {
+      first.y == second.y == third.y and first.x < second.x < third.x
+    } else {
+      first.x == second.x == third.x and first.y < second.y < third.y
+    }
+
+    (map, pad) = (tab.bounding_box(css(".board")), tab.bounding_box(css(".pad")))
+    expect map.width.round() == map_width
+    expect pad.x >= map.x + map.width and pad.y < map.y + map.height
+  }
+}

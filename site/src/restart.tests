@@ -1,8 +1,8 @@
 // Undo takes back a restart, and "Ride from here" at the start is one.
-import test_tabs { css, open_tab, wait }
+import test_tabs { BrowserTab, css, open_tab, wait }
 import ./player {
-  SilentSpeaker, choose_round, commentary, finish_planning, finish_thinking, first_route, hint,
-  open_review, ride, score,
+  SilentSpeaker, choose_round, commentary, finish_planning, finish_thinking, first_route, heading,
+  hint, open_review, ride, score,
 }
 import ./sound
 
@@ -168,4 +168,43 @@ test "Ride from here offers no Undo after a move, from a later position or for a
   tab.click("Ride from here")
   tab.press("z")
   expect score(tab) == ["0", "12", "12"] and tab.is_disabled("Undo")
+}
+
+fn hold_z(tab: BrowserTab, repeats: Int) {
+  tab.key_down("z")
+  for _ in 0..repeats { tab.key_repeat("z") }
+  tab.key_up("z")
+}
+
+test "Z that's held down goes on undoing, also past a restart" {
+  tab = open_tab("/?round=1")
+  ride(tab, "..>.<")
+  hold_z(tab, 2)
+  expect score(tab)[0] == "2"
+  tab.press("r")
+  hold_z(tab, 1)
+  expect score(tab)[0] == "1"
+}
+
+test "the same round on other deadlines ends the offer too" {
+  tab = open_tab("/?round=1&tighter=4")
+  ride(tab, "..>")
+  tab.press("r")
+  choose_round(tab, 1)
+  tab.back()
+  tab.press("z")
+  expect heading(tab)[0] == "Round 1 of 12, tighter by 4" and score(tab)[0] == "0"
+  expect tab.stored_keys(:local).is_empty()
+}
+
+test "a jam that's left before it's found ends the offer too" {
+  tab = open_tab("/?round=1")
+  ride(tab, "..>")
+  tab.press("r")
+  tab.click("Rounds")
+  tab.click("Random jam")
+  expect tab.is_visible("Finding a jam…")
+  tab.back()
+  tab.press("z")
+  expect heading(tab)[1] == "First Shift" and score(tab)[0] == "0"
 }

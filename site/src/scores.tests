@@ -163,3 +163,24 @@ test "a jam's score goes by the jam's own par, and outlasts another round's win"
   follow(tab, "/?jam=20270109&tighter=2")
   expect score(tab).join(" ") == shown
 }
+
+test "an address that names no round opens the first without a score, or round 1 if all have one" {
+  members = levels.map(level => "\"{level.name}\":{level.route.size}")
+  tab = open_with(members.join(","))
+  expect heading(tab)[0] == "Round 1 of 12" and score(tab) == ["0", "12", "12"]
+  tab.store(:local, "ride-the-gap.scores", saved_text((members[..4] + members[5..]).join(",")))
+  tab.visit("/")
+  expect heading(tab)[0] == "Round 5 of 12"
+}
+
+test "a score may have an exponent or other members beside it, but can't be in a list" {
+  (text, best): (Text, Int?) = each(
+    (`{"fewest_moves":{"First Shift":1.4e1}}`, some(14)),
+    (`{"note":1,"fewest_moves":{"First Shift":15}}`, some(15)),
+    (`{"fewest_moves":[12]}`, none),
+  )
+  tab = open_blank_tab()
+  tab.store(:local, "ride-the-gap.scores", text)
+  tab.visit("/?round=1")
+  expect score(tab).get(2)?.to_int() == best
+}
