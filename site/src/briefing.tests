@@ -50,6 +50,20 @@ test "whatever a round's tip counts is right, at every tightness" {
   }
 }
 
+// A test's clock starts on 2027-03-01.
+test "another day's jam is captioned as a daily one" {
+  set_time_limit(120s)
+  (number, caption) = each(
+    (20270109, "Daily jam"),
+    (20270301, "Today's jam"),
+    (20270230, "Random jam"),
+    (54321, "Random jam"),
+  )
+  tab = open_tab("/?jam={number}")
+  finish_planning(tab)
+  expect heading(tab) == [caption, "Jam {number}"]
+}
+
 // This is 23:50 UTC on 2027-01-09.
 fn late_evening() -> FakeClock { FakeClock { ms: 1_799_538_600_000 } }
 

@@ -5,7 +5,7 @@ import locale
 import router
 import ./game
 import ./jams { attempt_jam }
-import ./job { Job, Source, jam_job, level_job }
+import ./job { Job, JobId, Source, jam_job, level_job }
 import ./levels { levels }
 import ./notation
 import ./review
@@ -22,7 +22,8 @@ pub var is_planning = false
 var opened: Job? = none
 
 // This is the day on which a round was last opened or chosen, which a jam's caption goes by.
-pub var opened_on = todays_number()
+var opened_on = todays_number()
+pub live caption = game.job.caption(@opened_on)
 
 task follow_address {
   // This closes any review, so nothing else in the address may start it again.
@@ -36,25 +37,25 @@ task follow_address {
   source = asked_source() else return router.replace("?round={scores.next_level()}")
   review.close()
 
-  is_new = source != @opened?.source
+  is_new = source != @opened?.id.source
   usual = await usual_job(source)
   asked = on_asked_deadlines(usual)
   job = asked else usual
   @opened_on = todays_number()
 
   // Opening a round replaces this tab's ride with the kept one, which a link alone mustn't do.
-  if is_new or job.tighter_by != game.job.tighter_by { game.open(job) }
+  if is_new or job.id != game.job.id { game.open(job) }
   if asked is none {
     game.refuse(:bad_deadlines)
-    router.replace(address_of(source))
+    router.replace(address_of(job.id))
   } else if router.query("ride") is some(letters) and not review.open_shared(letters) {
     game.refuse(:bad_link)
-    router.replace(open_address())
+    router.replace(address_of(game.job.id))
   }
 }
 
 fn usual_job(source: Source) -> Job {
-  if @opened is some(job) and job.source == source { return job }
+  if @opened is some(job) and job.id.source == source { return job }
   @opened = none
   @is_planning = source is :jam(_)
   job = match source {
@@ -110,39 +111,32 @@ pub fn todays_jam() -> Source { :jam(todays_number()) }
 
 pub fn random_jam() -> Source { :jam(first_random_jam + Random.below(random_jams)) }
 
-// Opens a round on its usual deadlines.
-pub fn go_to(source: Source) {
+pub fn go_to(id: JobId) {
   // The address may be the same as it was, and then nothing else would open the round.
-  if game.job.source == source and game.job.tighter_by == 0 {
+  if id == game.job.id {
     @opened_on = todays_number()
     if review.is_open { review.close() } else { game.reopen() }
   }
 
-  router.push(address_of(source))
-}
-
-pub fn go_to_job(job: Job) {
-  router.push(address_of(job.source, tighter_by: job.tighter_by))
+  router.push(address_of(id))
 }
 
 pub fn leave_review() {
-  if review.is_shared { router.replace(open_address()) }
+  if review.is_shared { router.replace(address_of(game.job.id)) }
   review.close()
 }
 
 // Returns the whole address of the ride that's being reviewed.
 pub fn link_to_review() -> Text {
   page = window.origin + window.location.pathname
-  "{page}{open_address()}&ride={notation.write_linked_route(review.moves)}"
+  "{page}{address_of(game.job.id)}&ride={notation.write_linked_route(review.moves)}"
 }
 
-fn open_address() -> Href { address_of(game.job.source, tighter_by: game.job.tighter_by) }
-
-fn address_of(source: Source, tighter_by: Int = 0) -> Href {
-  match (source, tighter_by) {
-    (:level(number), 0) => "?round={number}"
-    (:jam(number), 0) => "?jam={number}"
-    (:level(number), moves) => "?round={number}&tighter={moves}"
-    (:jam(number), moves) => "?jam={number}&tighter={moves}"
+fn address_of(id: JobId) -> Href {
+  usual: Href = match id.source {
+    :level(number) => "?round={number}"
+    :jam(number) => "?jam={number}"
   }
+
+  if id.tighter_by == 0 { usual } else { "{usual}&tighter={id.tighter_by}" }
 }

@@ -103,20 +103,6 @@ test "today's jam is numbered by the date, and tomorrow brings another" {
   }
 }
 
-// A test's clock starts on 2027-03-01.
-test "another day's jam is captioned as a daily one" {
-  set_time_limit(120s)
-  (number, caption) = each(
-    (20270109, "Daily jam"),
-    (20270301, "Today's jam"),
-    (20270230, "Random jam"),
-    (54321, "Random jam"),
-  )
-  tab = open_tab("/?jam={number}")
-  finish_planning(tab)
-  expect heading(tab) == [caption, "Jam {number}"]
-}
-
 test "leaving while a jam is being planned drops the jam" {
   tab = open_tab("/?round=2")
   tab.click("Rounds")

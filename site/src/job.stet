@@ -6,19 +6,24 @@ import ./round { Round }
 // Levels are numbered from 1.
 pub type Source = level(Int) | jam(Int)
 
-// The round's deadlines are `tighter_by` moves sooner than the source's usual ones.
-pub data Job { source: Source, name: Text, tip: Text, round: Round, tighter_by: Int = 0 }
+// Names a job, whose deadlines are `tighter_by` moves sooner than the source's usual ones.
+pub data JobId { source: Source, tighter_by: Int = 0 }
+
+// Names a source's job on its usual deadlines.
+pub fn JobId.new(source: Source) -> JobId { JobId { source } }
+
+pub data Job { id: JobId, name: Text, tip: Text, round: Round }
 
 pub fn level_job(number: Int) -> Job {
   require 1 <= number <= levels.size
 
   level = levels[number - 1]
-  Job { source: :level(number), name: level.name, tip: level.tip, round: level.round() }
+  Job { id: JobId(:level(number)), name: level.name, tip: level.tip, round: level.round() }
 }
 
 pub fn jam_job(number: Int, take round: Round) -> Job {
   Job {
-    source: :jam(number),
+    id: JobId(:jam(number)),
     name: "Jam {number}",
     tip: "This page's address gives everyone the same jam, so you can send it to a friend.",
     round,
@@ -27,11 +32,13 @@ pub fn jam_job(number: Int, take round: Round) -> Job {
 
 // A job may be opened again on another day, so its caption isn't kept with it.
 pub fn Job.caption(self, todays_number: Int) -> Text {
-  match @source {
+  usual: Text = match @id.source {
     :level(number) => "Round {number} of {levels.size}"
     :jam(number) if number == todays_number => "Today's jam"
     :jam(number) => if is_date(number) { "Daily jam" } else { "Random jam" }
   }
+
+  if @id.tighter_by == 0 { usual } else { "{usual}, tighter by {@id.tighter_by}" }
 }
 
 // A day's jam has eight digits, as in 20270109.
@@ -57,18 +64,20 @@ test is_date {
 }
 
 pub fn Job.next_level(self) -> Int? {
-  if @source is :level(number) and number < levels.size { number + 1 } else { none }
+  if @id.source is :level(number) and number < levels.size { number + 1 } else { none }
 }
 
 // It's none if the round hasn't this many more moves to spare.
 pub fn Job.tightened(self, moves: Size) -> Job? {
   claim result?.round == @round.tightened(moves)
 
-  // Scores go by the name, and kept rides by the source and the tightness.
+  // Scores go by the name, and kept rides by the id.
   claim if result is some(job) {
-    job.name == @name and job.source == @source and job.tighter_by == @tighter_by + moves
+    job.name == @name
+      and job.id.source == @id.source
+      and job.id.tighter_by == @id.tighter_by + moves
   }
 
   round = try @round.tightened(moves)
-  Job { ..self, round, tighter_by: @tighter_by + moves }
+  Job { ..self, id: JobId { ..@id, tighter_by: @id.tighter_by + moves }, round }
 }

@@ -2,7 +2,7 @@
 //
 // Each round has a key for each tightness, so that neither another tab nor a damaged text can lose
 // another ride. They aren't slots, since a tab mustn't follow what another does on the same round.
-import ./job { Job }
+import ./job { Job, JobId }
 import ./notation
 import ./traffic { Move }
 import ./trip { Trip }
@@ -14,10 +14,10 @@ pub fn load(take job: Job) -> Trip {
 
   // The moves are those saved for this round if they're an unfinished ride, and otherwise none.
   claim every Storage.get(area, key) returned stored {
-    area == :local and key == key_of(job) and result.moves == moves_in(stored, job)
+    area == :local and key == key_of(job.id) and result.moves == moves_in(stored, job)
   }
 
-  text = Storage.get(:local, key_of(job)) else return Trip(job)
+  text = Storage.get(:local, key_of(job.id)) else return Trip(job)
   moves = notation.read_route(text) else return Trip(job)
   Trip.resumed(job, moves)
 }
@@ -27,7 +27,7 @@ pub fn save(trip: Trip) {
   claim Storage.set.calls.size == 1
   claim before Storage.set(area, key, value) {
     area == :local
-      and key == key_of(trip.job)
+      and key == key_of(trip.job.id)
       and if trip.moves.is_empty() or trip.job.round.start.is_won_by(trip.moves) {
         value is none
       } else {
@@ -39,16 +39,17 @@ pub fn save(trip: Trip) {
   text: Text? = if is_kept { notation.write_route(trip.moves) } else { none }
 
   // The ride goes on even if the browser can't save it.
-  _ = Storage.set(:local, key_of(trip.job), text)
+  _ = Storage.set(:local, key_of(trip.job.id), text)
 }
 
-fn key_of(job: Job) -> Text {
-  match (job.source, job.tighter_by) {
-    (:level(number), 0) => "ride-the-gap.moves.round-{number}"
-    (:jam(number), 0) => "ride-the-gap.moves.jam-{number}"
-    (:level(number), moves) => "ride-the-gap.moves.tighter-{moves}.round-{number}"
-    (:jam(number), moves) => "ride-the-gap.moves.tighter-{moves}.jam-{number}"
+fn key_of(id: JobId) -> Text {
+  source: Text = match id.source {
+    :level(number) => "round-{number}"
+    :jam(number) => "jam-{number}"
   }
+
+  if id.tighter_by == 0 { return "ride-the-gap.moves.{source}" }
+  "ride-the-gap.moves.tighter-{id.tighter_by}.{source}"
 }
 
 spec fn moves_in(stored: Text?, job: Job) -> [Move] {
@@ -56,6 +57,6 @@ spec fn moves_in(stored: Text?, job: Job) -> [Move] {
   if job.round.start.is_left_unfinished_by(moves) { moves } else { [] }
 }
 
-pub proof fn no_two_rounds_or_tightnesses_share_a_key(a: Job, b: Job) {
-  claim (a.source == b.source and a.tighter_by == b.tighter_by) or key_of(a) != key_of(b)
+pub proof fn no_two_rounds_or_tightnesses_share_a_key(a: JobId, b: JobId) {
+  claim a == b or key_of(a) != key_of(b)
 }

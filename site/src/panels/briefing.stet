@@ -4,15 +4,9 @@ import ../game
 import ../scores
 
 pub view Briefing(moves: Int) {
-  live caption = game.job.caption(dispatch.opened_on)
-
   <div class="title">
     <hgroup>
-      if game.job.tighter_by == 0 {
-        <p>{@caption}</p>
-      } else {
-        <p class="tighter">"{@caption}, tighter by {game.job.tighter_by}"</p>
-      }
+      <p class.tighter={game.job.id.tighter_by > 0}>{dispatch.caption}</p>
       <h2>{game.job.name}</h2>
     </hgroup>
     <dl class="score">

@@ -1,6 +1,7 @@
 // The card that covers the map when a ride is over, or the next one isn't ready.
 import ../dispatch
 import ../game
+import ../job { JobId }
 import ../review
 import ../round { Stars, stars_for }
 import ./orders { dish_name }
@@ -39,15 +40,15 @@ view Delivered() {
     <div class="row">
       <button on.click={game.start_over()}>"Ride again"</button>
       if @tighter is some(job) {
-        <button on.click={dispatch.go_to_job(job)}>"Tighter"</button>
+        <button on.click={dispatch.go_to(job.id)}>"Tighter"</button>
       }
       <button on.click={review.open_own()}>"Review"</button>
       if game.job.next_level() is some(number) {
-        <button class="primary" autofocus on.click={dispatch.go_to(:level(number))}>
+        <button class="primary" autofocus on.click={dispatch.go_to(JobId(:level(number)))}>
           "Next round"
         </button>
       } else {
-        <button class="primary" autofocus on.click={dispatch.go_to(dispatch.random_jam())}>
+        <button class="primary" autofocus on.click={dispatch.go_to(JobId(dispatch.random_jam()))}>
           "Random jam"
         </button>
       }

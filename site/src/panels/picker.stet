@@ -2,7 +2,7 @@
 import icons { Icon }
 import ../dispatch
 import ../game
-import ../job { Source, level_job }
+import ../job { JobId, Source, level_job }
 import ../levels { levels }
 import ../picture/thumbnail { Thumbnail }
 import ../round { stars_for }
@@ -12,7 +12,7 @@ import ./outcome { StarRow }
 
 pub view Picker(on.close) {
   fn choose(source: Source) {
-    dispatch.go_to(source)
+    dispatch.go_to(JobId(source))
     on.close()
   }
 
@@ -35,7 +35,7 @@ pub view Picker(on.close) {
 
 view LevelButton(number: Int, on.choose) {
   live job = level_job(number)
-  live is_current = game.job.source == :level(number)
+  live is_current = game.job.id.source == :level(number)
 
   <button
     class="level plain"
