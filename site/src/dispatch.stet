@@ -3,7 +3,7 @@
 import browser
 import locale
 import router
-import ./game
+import ./game { Notice }
 import ./jams { attempt_jam }
 import ./job { Job, JobId, Source, jam_job, level_job }
 import ./levels { levels }
@@ -15,15 +15,36 @@ import ./scores
 const first_random_jam = 10_000
 const random_jams = 90_000
 
-// Making up a jam takes a moment.
-pub var is_planning = false
+// A round is open only when the page is `:ready`. Before that, and while a jam is being made up,
+// `game.job` is just a stand-in.
+type Stage = starting | planning | ready
 
-// This is the open round on its usual deadlines, so a jam isn't made up again for each tightness.
-var opened: Job? = none
+// A round opens when its address is followed, it's chosen again, or Back wakes the page.
+type Cause = address | choice | waking
 
-// This is the day on which a round was last opened or chosen, which a jam's caption goes by.
+var stage = Stage.starting
+
+// A jam's caption goes by the day on which it was opened, and doesn't change at midnight.
 var opened_on = todays_number()
+
+pub live is_planning = @stage == :planning
 pub live caption = game.job.caption(@opened_on)
+
+// Every round opens here. If it's open already, the cause decides what becomes of this tab's ride.
+fn open(take job: Job, cause: Cause) {
+  @opened_on = todays_number()
+  match cause {
+    // A link alone mustn't replace this tab's ride with the kept one.
+    :address => if @stage != :ready or job.id != game.job.id { game.open(job) }
+    :choice => if review.is_open { review.close() } else { game.choose_again() }
+
+    // The round may have been ridden further since, which leaves only a shared ride up to date.
+    :waking => {
+      if not review.is_shared { review.close() }
+      game.open(job)
+    }
+  }
+}
 
 task follow_address {
   // This closes any review, so nothing else in the address may start it again.
@@ -37,45 +58,37 @@ task follow_address {
   source = asked_source() else return router.replace("?round={scores.next_level()}")
   review.close()
 
-  is_new = source != @opened?.id.source
-  usual = await usual_job(source)
-  asked = on_asked_deadlines(usual)
-  job = asked else usual
-  @opened_on = todays_number()
-
-  // Opening a round replaces this tab's ride with the kept one, which a link alone mustn't do.
-  if is_new or job.id != game.job.id { game.open(job) }
-  if asked is none {
-    game.refuse(:bad_deadlines)
-    router.replace(address_of(job.id))
-  } else if router.query("ride") is some(letters) and not review.open_shared(letters) {
-    game.refuse(:bad_link)
-    router.replace(address_of(game.job.id))
-  }
-}
-
-fn usual_job(source: Source) -> Job {
-  if @opened is some(job) and job.id.source == source { return job }
-  @opened = none
-  @is_planning = source is :jam(_)
-  job = match source {
+  usual = match source {
+    _ if @stage == :ready and source == game.job.id.source => game.job.usual()
     :level(number) => level_job(number)
-    :jam(number) => await plan_jam(number)
+    :jam(number) => {
+      @stage = :planning
+      await plan_jam(number)
+    }
   }
 
-  @opened = job
-  @is_planning = false
-  job
+  asked = on_asked_deadlines(usual)
+  open(asked else usual, :address)
+  @stage = :ready
+  if asked is none {
+    refuse(:bad_deadlines)
+  } else if router.query("ride") is some(letters) and not review.open_shared(letters) {
+    refuse(:bad_link)
+  }
 }
 
-// Back may wake a page that the browser put aside, whose round has been ridden further since.
+// Says what was wrong with the address, and drops that part of it.
+fn refuse(reason: Notice) {
+  game.refuse(reason)
+  router.replace(address_of(game.job.id))
+}
+
+// Back may wake a page that the browser put aside, in place of loading it.
 task catch_up {
   loop {
     await Window.wait_for(["pagehide"])
     await Window.wait_for(["pageshow"])
-    if not review.is_shared { review.close() }
-    @opened_on = todays_number()
-    game.open(game.job)
+    open(game.job, :waking)
   }
 }
 
@@ -113,11 +126,7 @@ pub fn random_jam() -> Source { :jam(first_random_jam + Random.below(random_jams
 
 pub fn go_to(id: JobId) {
   // The address may be the same as it was, and then nothing else would open the round.
-  if id == game.job.id {
-    @opened_on = todays_number()
-    if review.is_open { review.close() } else { game.reopen() }
-  }
-
+  if id == game.job.id { open(game.job, :choice) }
   router.push(address_of(id))
 }
 

@@ -51,7 +51,7 @@ pub fn open(take next: Job) {
 }
 
 // For when the open round is chosen again. This tab's ride stands, whatever another has saved.
-pub fn reopen() {
+pub fn choose_again() {
   if @trip.is_delivered() { open(@job) } else if @is_watching { interrupt() }
 }
 

@@ -12,13 +12,15 @@ pub data JobId { source: Source, tighter_by: Int = 0 }
 // Names a source's job on its usual deadlines.
 pub fn JobId.new(source: Source) -> JobId { JobId { source } }
 
-pub data Job { id: JobId, name: Text, tip: Text, round: Round }
+// `usual_round` has the usual deadlines, so that a jam isn't made up again for each tightness.
+pub data Job { id: JobId, name: Text, tip: Text, round: Round, usual_round: Round }
 
 pub fn level_job(number: Int) -> Job {
   require 1 <= number <= levels.size
 
   level = levels[number - 1]
-  Job { id: JobId(:level(number)), name: level.name, tip: level.tip, round: level.round() }
+  round = level.round()
+  Job { id: JobId(:level(number)), name: level.name, tip: level.tip, round, usual_round: round }
 }
 
 pub fn jam_job(number: Int, take round: Round) -> Job {
@@ -27,6 +29,7 @@ pub fn jam_job(number: Int, take round: Round) -> Job {
     name: "Jam {number}",
     tip: "This page's address gives everyone the same jam, so you can send it to a friend.",
     round,
+    usual_round: round,
   }
 }
 
@@ -67,6 +70,8 @@ pub fn Job.next_level(self) -> Int? {
   if @id.source is :level(number) and number < levels.size { number + 1 } else { none }
 }
 
+pub fn Job.usual(self) -> Job { Job { ..self, id: JobId(@id.source), round: @usual_round } }
+
 // It's none if the round hasn't this many more moves to spare.
 pub fn Job.tightened(self, moves: Size) -> Job? {
   claim result?.round == @round.tightened(moves)
@@ -77,6 +82,8 @@ pub fn Job.tightened(self, moves: Size) -> Job? {
       and job.id.source == @id.source
       and job.id.tighter_by == @id.tighter_by + moves
   }
+
+  claim if result is some(job) { job.usual() == @usual() }
 
   round = try @round.tightened(moves)
   Job { ..self, id: JobId { ..@id, tighter_by: @id.tighter_by + moves }, round }
