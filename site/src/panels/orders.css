@@ -20,19 +20,3 @@
 .served .heat { opacity: 0.35; }
 .urgent { box-shadow: inset 0 0 0 2px #ff5566; }
 .urgent .due { color: #ff8b96; }
-
-@media (width < 800px), (height < 600px) {
-  .orders { grid-template-columns: repeat(3, minmax(0, 1fr)); gap: 0.35rem; }
-  .ticket { grid-template-columns: 1.5rem 1fr; gap: 0 0.3rem; padding: 0.35rem 0.45rem 0.45rem; font-size: 0.78rem; }
-  .ticket svg { grid-row: auto; }
-  .due, .heat { grid-column: 1 / -1; }
-  .heat { height: 4px; margin-top: 0.15rem; }
-
-  @media (width >= 360px) and (orientation: portrait) and (height < 740px) {
-    .ticket { padding-block: 0.2rem 0.3rem; line-height: 1.25; }
-  }
-
-  @container (width < 340px) {
-    .ticket { grid-template-columns: 1.2rem 1fr; padding-inline: 0.3rem; font-size: 0.7rem; }
-  }
-}

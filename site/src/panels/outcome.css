@@ -33,13 +33,6 @@
 .outcome .earned:nth-child(2) { animation-delay: 700ms; }
 .outcome .earned:nth-child(3) { animation-delay: 850ms; }
 
-/* A small map has room for three buttons in a row, and for a fourth under them. */
-@media (width < 800px), (height < 600px) {
-  .outcome { gap: 0.35rem; max-width: min(96%, 27rem); padding: 0.7rem; }
-  .outcome .row { gap: 0.4rem; }
-  .outcome button { padding-inline: 0.55rem; font-size: 0.85rem; }
-}
-
 @keyframes appear { from { opacity: 0; } }
 @keyframes grow { from { scale: 0; } }
 @keyframes pop { from { scale: 0; } 70% { scale: 1.35; } }

@@ -26,7 +26,3 @@
 .losing { background: #d12b40; color: white; }
 .losing b { scale: 1.4; }
 .late { border: 1px dashed #5c6183; background: none; }
-
-@media (height < 700px) {
-  .mark { height: 1.7rem; }
-}
