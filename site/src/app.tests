@@ -1,5 +1,5 @@
 import test_tabs { css, open_tab, role }
-import ./player { SilentSpeaker, commentary, dues, first_route, ride, rider_at, score }
+import ./player { Score, SilentSpeaker, commentary, dues, first_route, ride, rider_at, score }
 
 with test_tabs, sound.Speaker = SilentSpeaker {}
 
@@ -7,7 +7,7 @@ test "the page opens on the first level, with nothing to undo" {
   tab = open_tab("/")
   expect tab.count(css(".taxi")) == 20 and tab.count(css(".gap")) == 6
   expect dues(tab) == ["15 moves left", "19 moves left", "24 moves left"]
-  expect score(tab) == ["0", "12"]
+  expect score(tab) == Score { moves: 0, par: 12 }
   expect tab.is_disabled("Undo") and tab.is_disabled("Restart")
 }
 
@@ -33,7 +33,7 @@ test "the buttons and the letter keys ride as the arrow keys do" {
   // The focus is still on Left, which Space mustn't press as well.
   tab.press("space")
   tab.click("Wait")
-  expect rider_at(tab, 6, 6) and score(tab)[0] == "4"
+  expect rider_at(tab, 6, 6) and score(tab).moves == 4
 }
 
 test "a blocked move says why, and costs nothing" {
@@ -42,7 +42,7 @@ test "a blocked move says why, and costs nothing" {
   expect commentary(tab) == "There's a taxi in the way."
   ride(tab, "v")
   expect commentary(tab) == "That's a wall."
-  expect score(tab)[0] == "0" and tab.is_disabled("Undo")
+  expect score(tab).moves == 0 and tab.is_disabled("Undo")
 }
 
 test "a rider who's boxed in is told to wait" {
@@ -58,7 +58,7 @@ test "Undo takes back one move and its delivery, and Restart takes back all" {
   tab.press("z")
   expect rider_at(tab, 7, 5) and dues(tab)[0] == "13 moves left"
   tab.click("Restart")
-  expect score(tab)[0] == "0"
+  expect score(tab).moves == 0
   tab.reload()
   tab.press("z")
   expect tab.screen() == start
@@ -69,7 +69,7 @@ test "finishing on par earns three stars, and no more moves are taken" {
   ride(tab, first_route + "^.")
   expect tab.is_visible("12 moves, and there's no faster way.")
   expect tab.is_visible(role(:img, "3 of 3 stars"))
-  expect score(tab)[0] == "12"
+  expect score(tab).moves == 12
 }
 
 test "the food goes cold on its deadline, and Undo warms it up" {
@@ -91,7 +91,7 @@ test "the help gives the rules and the keys, and closing it leaves the ride alon
   expect tab.is_visible("The green lane wins a crossing.") and tab.is_visible("Ride left")
   tab.click("Close")
   ride(tab, ".")
-  expect score(tab)[0] == "3" and tab.count(css("dialog")) == 0
+  expect score(tab).moves == 3 and tab.count(css("dialog")) == 0
 }
 
 test "the page fits a small phone, with the buttons for riding in sight" {
@@ -128,5 +128,5 @@ test "a key that's held down makes only one move" {
   tab.key_down("space")
   tab.key_repeat("space")
   tab.key_up("space")
-  expect score(tab)[0] == "1"
+  expect score(tab).moves == 1
 }

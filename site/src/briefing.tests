@@ -159,5 +159,5 @@ test "a caption that's on show outlasts midnight, a review, a restart and Undo"
     },
   )
 
-  expect score(tab)[0] == "5"
+  expect score(tab).moves == 5
 }

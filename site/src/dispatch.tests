@@ -1,5 +1,7 @@
 import test_tabs { becomes_true, css, open_blank_tab, open_tab, role, wait }
-import ./player { SilentSpeaker, dues, finish_planning, first_route, follow, heading, ride, score }
+import ./player {
+  Score, SilentSpeaker, dues, finish_planning, first_route, follow, heading, ride, score,
+}
 import ./sound
 
 with test_tabs, sound.Speaker = SilentSpeaker {}
@@ -20,7 +22,7 @@ test "a new round starts clean, and Back returns to the last" {
   ride(tab, "..")
   tab.click("Rounds")
   tab.click(css(".level .name", text: "3. Hold the Line"))
-  expect heading(tab)[1] == "Hold the Line" and score(tab) == ["0", "18"]
+  expect heading(tab)[1] == "Hold the Line" and score(tab) == Score { moves: 0, par: 18 }
   expect tab.is_disabled("Undo") and tab.count(css("dialog")) == 0
   tab.back()
   expect heading(tab)[1] == "First Shift"
@@ -31,9 +33,9 @@ test "the keys don't ride while a dialog is open" {
   tab.click("Rounds")
   ride(tab, "<")
   tab.press("escape")
-  expect score(tab)[0] == "0"
+  expect score(tab).moves == 0
   ride(tab, "<")
-  expect score(tab)[0] == "1"
+  expect score(tab).moves == 1
 }
 
 test "an address that names no round opens the first unfinished one" {
@@ -52,7 +54,7 @@ test "the best score is kept, and a worse one doesn't replace it" {
   ride(tab, "..>.<<v^<<<...v")
   expect tab.is_visible(role(:img, "1 of 3 stars"))
   tab.reload()
-  expect score(tab) == ["0", "12", "14"]
+  expect score(tab) == Score { moves: 0, par: 12, best: 14 }
   tab.click("Rounds")
   expect tab.count(css(".level:first-child .earned")) == 2 and tab.count(css(".earned")) == 2
 }
@@ -71,7 +73,7 @@ test "choosing the open round starts it again once it's delivered" {
   ride(tab, first_route)
   tab.click("Rounds")
   tab.click(css(".level .name", text: "1. First Shift"))
-  expect score(tab) == ["0", "12", "12"] and tab.count(css(".outcome")) == 0
+  expect score(tab) == Score { moves: 0, par: 12, best: 12 } and tab.count(css(".outcome")) == 0
 }
 
 test "a jam's address gives another browser the same jam, and its route delivers" {
@@ -86,7 +88,7 @@ test "a jam's address gives another browser the same jam, and its route delivers
 
   tab.click("Show route")
   expect becomes_true(30s, () => tab.count(css(".ticket.served")) == 3)
-  expect score(tab)[0] == score(tab)[1]
+  expect score(tab).moves == score(tab).par
 }
 
 test "today's jam is numbered by the date, and tomorrow brings another" {
@@ -117,7 +119,7 @@ test "leaving while a jam is being planned drops the jam" {
 test "a jam's number goes on giving the same round" {
   tab = open_tab("/?jam=20270109")
   finish_planning(tab)
-  expect score(tab) == ["0", "30"]
+  expect score(tab) == Score { moves: 0, par: 30 }
   expect dues(tab) == ["24 moves left", "35 moves left", "15 moves left"]
 }
 
@@ -134,7 +136,7 @@ test "a reload keeps the round, even if the page was opened with none in its add
   ride(tab, first_route)
   tab.click("Ride again")
   tab.reload()
-  expect heading(tab)[1] == "First Shift" and score(tab) == ["0", "12", "12"]
+  expect heading(tab)[1] == "First Shift" and score(tab) == Score { moves: 0, par: 12, best: 12 }
 }
 
 test "Back returns to the round that was opened with none in its address, and Forward still works" {
@@ -165,14 +167,14 @@ test "scores that can't be read don't stop the game, or the next score from bein
   tab.reload()
   ride(tab, first_route)
   tab.reload()
-  expect score(tab) == ["0", "12", "12"]
+  expect score(tab) == Score { moves: 0, par: 12, best: 12 }
 }
 
 test "a fragment that's added to the address doesn't wipe the ride" {
   tab = open_tab("/?round=1")
   ride(tab, "..>")
   tab.visit("/?round=1#top")
-  expect score(tab)[0] == "3"
+  expect score(tab).moves == 3
 }
 
 test "Back and Forward between two addresses of one round keep the ride" {
@@ -190,9 +192,9 @@ test "Back and Forward between two addresses of one round keep the ride" {
   finish_planning(tab)
   ride(tab, "..")
   tab.back()
-  expect tab.address() == link and score(tab).first() == "2"
+  expect tab.address() == link and score(tab).moves == 2
   tab.forward()
-  expect tab.address() == "/?{kind}={number}" and score(tab).first() == "2"
+  expect tab.address() == "/?{kind}={number}" and score(tab).moves == 2
 }
 
 test "a player whose score can't be saved is told so, and keeps the earlier ones" {
@@ -203,14 +205,14 @@ test "a player whose score can't be saved is told so, and keeps the earlier ones
   ride(tab, levels[1].route)
   expect tab.has_text(css("body"), "couldn't be saved")
   tab.visit("/?round=1")
-  expect score(tab) == ["0", "12", "12"]
+  expect score(tab) == Score { moves: 0, par: 12, best: 12 }
 }
 
 test "a jam in the address comes before a round, unless it isn't a number" {
   set_time_limit(120s)
   tab = open_tab("/?round=3&jam=7")
   finish_planning(tab)
-  expect heading(tab)[1] == "Jam 7" and score(tab) == ["0", "25"]
+  expect heading(tab)[1] == "Jam 7" and score(tab) == Score { moves: 0, par: 25 }
   expect dues(tab) == ["30 moves left", "15 moves left", "24 moves left"]
   tab.visit("/?round=3&jam=x")
   expect heading(tab) == ["Round 3 of 12", "Hold the Line"]
@@ -223,5 +225,5 @@ test "a number in the address may start with zeros" {
   follow(tab, "/?jam=007")
   ride(tab, ".")
   follow(tab, "/?jam=7")
-  expect score(tab)[0] == "1"
+  expect score(tab).moves == 1
 }

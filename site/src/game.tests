@@ -1,5 +1,5 @@
 import test_tabs { css, open_tab, role, wait }
-import ./player { SilentSpeaker, commentary, dues, finish_thinking, hint, ride, score }
+import ./player { Score, SilentSpeaker, commentary, dues, finish_thinking, hint, ride, score }
 
 with test_tabs, sound.Speaker = SilentSpeaker {}
 
@@ -63,7 +63,7 @@ test "the route plays to the end, earns no score, and leaves the player's ride a
   ride(tab, "<v")
   before = tab.screen()
   tab.click("Show route")
-  expect score(tab) == ["0", "12"]
+  expect score(tab) == Score { moves: 0, par: 12 }
   wait(7500ms)
   expect dues(tab) == ["✓ on move 3", "✓ on move 7", "✓ on move 12"]
   expect tab.count(css(".outcome")) == 0
@@ -88,7 +88,7 @@ test "opening another round stops the route" {
   tab.click("Rounds")
   tab.click(css(".level .name", text: "2. Oncoming"))
   wait(2s)
-  expect score(tab) == ["0", "16"] and tab.is_visible("Show route")
+  expect score(tab) == Score { moves: 0, par: 16 } and tab.is_visible("Show route")
 }
 
 test "a hint that's still being worked out is dropped when the rider moves" {
@@ -97,7 +97,7 @@ test "a hint that's still being worked out is dropped when the rider moves" {
   expect commentary(tab) == "Reading the traffic…"
   ride(tab, ".")
   wait(5s)
-  expect tab.count(css(".hinted")) == 0 and score(tab)[0] == "1"
+  expect tab.count(css(".hinted")) == 0 and score(tab).moves == 1
 }
 
 test "a rider whom no gap will reach is told so, and not to wait" {
@@ -119,6 +119,6 @@ test "asking for a hint again and again makes no move" {
   tab = open_tab("/")
   ride(tab, "..")
   for _ in 0..3 {
-    expect hint(tab).ends_with("You can finish on move 12.") and score(tab)[0] == "2"
+    expect hint(tab).ends_with("You can finish on move 12.") and score(tab).moves == 2
   }
 }

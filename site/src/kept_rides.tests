@@ -1,8 +1,8 @@
 import test_tabs { BrowserTab, css, open_tab, role, wait }
 import ./levels { levels }
 import ./player {
-  SilentSpeaker, choose_round, commentary, dues, finish_planning, finish_thinking, first_route,
-  hint, ride, rider_at, score,
+  Score, SilentSpeaker, choose_round, commentary, dues, finish_planning, finish_thinking,
+  first_route, hint, ride, rider_at, score,
 }
 import ./sound { Speaker }
 
@@ -15,15 +15,15 @@ test "a reload keeps the ride, without the moves that were taken back, until it'
   tab = open_tab("/?round=12")
   ride(tab, "..<v...>vvv>>^v<<<..")
   tab.reload()
-  expect score(tab) == ["20", "34"] and rider_at(tab, 4, 4)
+  expect score(tab) == Score { moves: 20, par: 34 } and rider_at(tab, 4, 4)
   expect dues(tab) == ["✓ on move 14", "13 moves left", "17 moves left"]
   tab.click("Undo")
   tab.reload()
-  expect score(tab)[0] == "19" and dues(tab)[1..] == ["14 moves left", "18 moves left"]
+  expect score(tab).moves == 19 and dues(tab)[1..] == ["14 moves left", "18 moves left"]
   ride(tab, "..>>>>v>vv><<<v")
-  expect score(tab)[0] == "34" and tab.is_visible(role(:img, "3 of 3 stars"))
+  expect score(tab).moves == 34 and tab.is_visible(role(:img, "3 of 3 stars"))
   tab.reload()
-  expect score(tab) == ["0", "34", "34"]
+  expect score(tab) == Score { moves: 0, par: 34, best: 34 }
 }
 
 test "each round keeps its own ride, through Back, Forward, Rounds and a new tab" {
@@ -32,15 +32,15 @@ test "each round keeps its own ride, through Back, Forward, Rounds and a new tab
   choose_round(tab, 2)
   ride(tab, "vv")
   tab.back()
-  expect score(tab)[0] == "3" and dues(tab) == ["✓ on move 3", "16 moves left", "21 moves left"]
+  expect score(tab).moves == 3 and dues(tab) == ["✓ on move 3", "16 moves left", "21 moves left"]
   tab.forward()
-  expect score(tab)[0] == "2"
+  expect score(tab).moves == 2
   choose_round(tab, 1)
   before = tab.screen()
   choose_round(tab, 1)
-  expect tab.screen() == before and score(tab)[0] == "3"
+  expect tab.screen() == before and score(tab).moves == 3
   other = open_tab("/?round=2")
-  expect score(other)[0] == "2"
+  expect score(other).moves == 2
   expect dues(other) == ["12 moves left", "17 moves left", "24 moves left"]
 }
 
@@ -53,12 +53,12 @@ test "each jam keeps its own ride, apart from the round with the same number" {
   ride(tab, "....>")
   tab.reload()
   finish_planning(tab)
-  expect score(tab)[0] == "5" and dues(tab) == ["19 moves left", "30 moves left", "10 moves left"]
+  expect score(tab).moves == 5 and dues(tab) == ["19 moves left", "30 moves left", "10 moves left"]
   expect tab.stored(:local, "ride-the-gap.moves.jam-20270109") == "....>"
   for number in [20270110, 1] {
     tab.visit("/?jam={number}")
     finish_planning(tab)
-    expect score(tab)[0] == "0"
+    expect score(tab).moves == 0
     ride(tab, ".")
   }
 
@@ -98,7 +98,7 @@ test "a cold ride comes back with its card, and what Rewind takes back stays tak
   finish_thinking(tab)
   expect commentary(tab).starts_with("Took back 9 moves.")
   tab.reload()
-  expect score(tab)[0] == "2"
+  expect score(tab).moves == 2
 }
 
 test "a reload in the middle of Rewind keeps just the moves that it had left" {
@@ -106,9 +106,9 @@ test "a reload in the middle of Rewind keeps just the moves that it had left" {
   ride(tab, ".".repeat(11))
   tab.click("Rewind")
   wait(400ms)
-  moves = score(tab)[0]
+  moves = score(tab).moves
   tab.reload()
-  expect score(tab)[0] == moves and moves != "11" and moves != "2"
+  expect score(tab).moves == moves and moves != 11 and moves != 2
 }
 
 test "Undo of the last delivery makes it a ride to keep again" {
@@ -117,7 +117,7 @@ test "Undo of the last delivery makes it a ride to keep again" {
   expect tab.stored(:local, first_key) is none
   tab.press("z")
   tab.reload()
-  expect score(tab) == ["11", "12", "12"]
+  expect score(tab) == Score { moves: 11, par: 12, best: 12 }
 }
 
 test "a hint and the route change nothing that's kept" {
@@ -127,7 +127,7 @@ test "a hint and the route change nothing that's kept" {
   tab.click("Show route")
   wait(each(1s, 8s, 20s))
   tab.reload()
-  expect score(tab) == ["2", "12"] and rider_at(tab, 6, 6)
+  expect score(tab) == Score { moves: 2, par: 12 } and rider_at(tab, 6, 6)
 }
 
 test "choosing the open round stops the route, and shows the player's own ride" {
@@ -149,12 +149,12 @@ test "saved moves that aren't an unfinished ride open afresh, and touch nothing 
   for text in ["\{not moves", "..x", "..é", ""] + impossible {
     tab.store(:local, first_key, text)
     tab.visit("/?round=1")
-    expect score(tab) == ["0", "12"] and tab.is_disabled("Undo")
+    expect score(tab) == Score { moves: 0, par: 12 } and tab.is_disabled("Undo")
     ride(tab, ".")
     tab.reload()
-    expect score(tab) == ["1", "12"]
+    expect score(tab) == Score { moves: 1, par: 12 }
     tab.visit("/?round=2")
-    expect score(tab)[0] == "2"
+    expect score(tab).moves == 2
   }
 }
 
@@ -163,7 +163,7 @@ test "scores from before rides were kept still show, whatever moves are saved" {
   tab.store(:local, "ride-the-gap.scores", `{"fewest_moves":{"First Shift":14}}`)
   tab.store(:local, first_key, each(first_route, "?"))
   tab.visit("/?round=1")
-  expect score(tab) == ["0", "12", "14"]
+  expect score(tab) == Score { moves: 0, par: 12, best: 14 }
 }
 
 test "a browser that can't save still plays, and choosing the open round loses nothing" {
@@ -172,7 +172,7 @@ test "a browser that can't save still plays, and choosing the open round loses n
   ride(tab, "..>..")
   tab.press("z")
   choose_round(tab, 1)
-  expect score(tab)[0] == "4" and tab.stored(:local, first_key) is none
+  expect score(tab).moves == 4 and tab.stored(:local, first_key) is none
   ride(tab, first_route[4..])
   expect tab.is_visible("12 moves, and there's no faster way.")
 }
@@ -186,22 +186,22 @@ test "tabs on different rounds keep each other's rides" {
 
   ride(first, first_route[4..])
   second.reload()
-  expect score(second)[0] == "4"
+  expect score(second).moves == 4
 }
 
 test "two tabs on one round each show their own ride, and the one changed last is kept" {
   (first, second) = (open_tab("/?round=1"), open_tab("/?round=1"))
   ride(first, "..>")
-  expect score(second)[0] == "0"
+  expect score(second).moves == 0
 
   // None of these changes the second tab's ride.
   for key in ["up", "z", "r", "h"] { second.press(key) }
   choose_round(second, 1)
-  expect score(second)[0] == "0" and score(open_tab("/?round=1"))[0] == "3"
+  expect score(second).moves == 0 and score(open_tab("/?round=1")).moves == 3
 
   ride(second, "<")
   choose_round(first, 1)
-  expect score(first)[0] == "3"
+  expect score(first).moves == 3
   first.close()
-  expect score(open_tab("/?round=1"))[0] == "1"
+  expect score(open_tab("/?round=1")).moves == 1
 }

@@ -181,7 +181,7 @@ test "a tighter caption takes no more room than the usual one, and keeps clear o
   for address in [usual, "{usual}&tighter={spare}"] {
     tab.visit(address)
     finish_planning(tab)
-    expect score(tab).size == 3
+    expect score(tab).best is not none
     for (width, height) in sizes {
       tab.resize(width, height)
       places.push(tab.bounding_boxes(css(".board, .controls, .score")))
@@ -222,7 +222,7 @@ test "a review fits a phone either way up, even while it confirms a copy" {
   tab = open_on_device("/?round=12", each(false, true))
   ride(tab, "..<v...>vvv>>^v<<<...>>>>v>.vv><<<v")
   open_review(tab)
-  expect score(tab)[0] == "27"
+  expect score(tab).moves == 27
   expect commentary(tab) == "Move 28 (wait) cost 1 move. Better: ride down."
   tab.click("Copy link")
   wait(1s)

@@ -4,6 +4,7 @@ import ./sound { Cue, Speaker }
 
 // Presses the key for each move, in the notation of notation.stet.
 pub fn ride(tab: BrowserTab, route: Str) {
+  expect tab.count(css(".review")) == 0
   for letter in route.bytes {
     tab.press(match letter {
       '^' => "up"
@@ -22,8 +23,22 @@ pub fn choose_round(tab: BrowserTab, number: Int) {
 
 pub fn dues(tab: BrowserTab) -> List<Text> { tab.texts(css(".due")) }
 
-// Returns the moves so far, and par.
-pub fn score(tab: BrowserTab) -> List<Text> { tab.texts(css(".score dd")) }
+// These are the figures beside the round's name.
+pub data Score { moves: Int, par: Int, best: Int? = none }
+
+pub fn score(tab: BrowserTab) -> Score {
+  match tab.texts(css(".score dd")).map(figure) {
+    [moves, par] => Score { moves, par }
+    [moves, par, best] => Score { moves, par, best }
+    else => panic("Moves and Par aren't shown")
+  }
+}
+
+fn figure(text: Text) -> Int {
+  number = text.to_int() else panic("{text} isn't a number")
+  expect text == "{number}"
+  number
+}
 
 pub fn commentary(tab: BrowserTab) -> Text { tab.texts(css(".commentary")).join("") }
 
@@ -59,6 +74,15 @@ pub fn open_review(tab: BrowserTab) {
 
 // Returns the sign on each mark of a review's strip.
 pub fn marks(tab: BrowserTab) -> Text { tab.texts(css(".mark b")).join(" ") }
+
+// These two step through a review with the arrow keys.
+pub fn step_on(tab: BrowserTab, steps: Int) {
+  for _ in 0..steps { tab.press("right") }
+}
+
+pub fn step_back(tab: BrowserTab, steps: Int) {
+  for _ in 0..steps { tab.press("left") }
+}
 
 pub fn tap_mark(tab: BrowserTab, number: Int) { tab.click(css(".mark:nth-child({number})")) }
 

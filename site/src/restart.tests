@@ -1,8 +1,8 @@
 // Undo takes back a restart, and "Ride from here" at the start is one.
 import test_tabs { BrowserTab, css, open_tab, wait }
 import ./player {
-  SilentSpeaker, choose_round, commentary, finish_planning, finish_thinking, first_route, heading,
-  hint, open_review, ride, score,
+  Score, SilentSpeaker, choose_round, commentary, finish_planning, finish_thinking, first_route,
+  heading, hint, open_review, ride, score, step_on,
 }
 import ./sound
 
@@ -15,26 +15,26 @@ test "Undo brings a restarted ride back, until the next move" {
   ride(tab, "..>")
   tab.press("r")
   tab.press("r")
-  expect score(tab)[0] == "0" and commentary(tab) == offer
+  expect score(tab).moves == 0 and commentary(tab) == offer
   ride(tab, "^")
   expect commentary(tab) == "There's a taxi in the way."
   tab.press("z")
-  expect score(tab)[0] == "3"
+  expect score(tab).moves == 3
   tab.reload()
-  expect score(tab)[0] == "3"
+  expect score(tab).moves == 3
 
   tab.click("Show route")
   tab.press("r")
   expect commentary(tab) == offer
   tab.press("z")
-  expect score(tab)[0] == "3"
+  expect score(tab).moves == 3
 
   tab.press("r")
   ride(tab, ".")
   tab.press("z")
-  expect score(tab)[0] == "0" and tab.is_disabled("Undo")
+  expect score(tab).moves == 0 and tab.is_disabled("Undo")
   tab.reload()
-  expect score(tab)[0] == "0" and tab.is_disabled("Undo")
+  expect score(tab).moves == 0 and tab.is_disabled("Undo")
 }
 
 test "the buttons restart and undo it too, and Undo then goes on through the moves" {
@@ -48,7 +48,7 @@ test "the buttons restart and undo it too, and Undo then goes on through the mov
   if each(true, false) { tab.click("Undo") } else { tab.press("z") }
   expect tab.screen() == before and sound.Speaker.play.calls.size == 3
   tab.click("Undo")
-  expect score(tab)[0] == "2"
+  expect score(tab).moves == 2
 }
 
 test "the offer outlasts a hint, the route and choosing the open round" {
@@ -64,11 +64,11 @@ test "the offer outlasts a hint, the route and choosing the open round" {
     tab.click("Show route")
     wait(2s)
     tab.press(key)
-    expect score(tab)[0] == "0" and commentary(tab) == offer
+    expect score(tab).moves == 0 and commentary(tab) == offer
   }
 
   tab.press("z")
-  expect score(tab)[0] == "3"
+  expect score(tab).moves == 3
 }
 
 test "a reload or another round ends the offer, and the ride stays cleared" {
@@ -84,7 +84,7 @@ test "a reload or another round ends the offer, and the ride stays cleared" {
   }
 
   tab.press("z")
-  expect score(tab)[0] == "0" and tab.is_disabled("Undo") and commentary(tab) != offer
+  expect score(tab).moves == 0 and tab.is_disabled("Undo") and commentary(tab) != offer
 }
 
 test "restarting a delivered ride makes no offer" {
@@ -98,7 +98,9 @@ test "restarting a delivered ride makes no offer" {
   }
 
   tab.press("z")
-  expect score(tab) == ["0", "12", "12"] and tab.is_disabled("Undo") and commentary(tab) != offer
+  expect score(tab) == Score { moves: 0, par: 12, best: 12 }
+    and tab.is_disabled("Undo")
+    and commentary(tab) != offer
 }
 
 test "a restart just as the route has delivered still offers the player's own ride" {
@@ -109,7 +111,7 @@ test "a restart just as the route has delivered still offers the player's own ri
   expect tab.count(css(".ticket.served")) == 3
   tab.press("r")
   tab.press("z")
-  expect score(tab) == ["2", "12"]
+  expect score(tab) == Score { moves: 2, par: 12 }
 }
 
 test "a restart can be undone in a browser that can't save" {
@@ -118,7 +120,7 @@ test "a restart can be undone in a browser that can't save" {
   ride(tab, "..>")
   tab.press("r")
   tab.press("z")
-  expect score(tab)[0] == "3"
+  expect score(tab).moves == 3
 }
 
 test "Undo brings back a ride that Ride from here cleared, during the judging or after it" {
@@ -129,12 +131,12 @@ test "Undo brings back a ride that Ride from here cleared, during the judging or
   tab.press("v")
   expect commentary(tab) == "Reading the traffic…"
   tab.click("Ride from here")
-  expect score(tab)[0] == "0" and not tab.is_visible("Your ride")
+  expect score(tab).moves == 0 and not tab.is_visible("Your ride")
   tab.press("z")
-  expect score(tab)[0] == "16"
+  expect score(tab).moves == 16
   tab.reload()
   finish_planning(tab)
-  expect score(tab)[0] == "16"
+  expect score(tab).moves == 16
 
   open_review(tab)
   expect commentary(tab) == "Move 1 (wait) lost no time."
@@ -142,7 +144,7 @@ test "Undo brings back a ride that Ride from here cleared, during the judging or
   expect commentary(tab) == offer
   tab.press("r")
   tab.press("z")
-  expect score(tab)[0] == "16"
+  expect score(tab).moves == 16
 }
 
 test "Ride from here offers no Undo after a move, from a later position or for a delivered ride" {
@@ -153,21 +155,21 @@ test "Ride from here offers no Undo after a move, from a later position or for a
   ride(tab, ".")
   tab.press("z")
   tab.press("z")
-  expect score(tab)[0] == "0"
+  expect score(tab).moves == 0
 
   ride(tab, "..>")
   open_review(tab)
-  ride(tab, ">>")
+  step_on(tab, 2)
   tab.click("Ride from here")
   tab.press("z")
-  expect score(tab)[0] == "1"
+  expect score(tab).moves == 1
 
   ride(tab, ".>.<<v^<<<v")
   tab.click(css(".outcome button", text: "Review"))
   finish_thinking(tab)
   tab.click("Ride from here")
   tab.press("z")
-  expect score(tab) == ["0", "12", "12"] and tab.is_disabled("Undo")
+  expect score(tab) == Score { moves: 0, par: 12, best: 12 } and tab.is_disabled("Undo")
 }
 
 fn hold_z(tab: BrowserTab, repeats: Int) {
@@ -180,10 +182,10 @@ test "Z that's held down goes on undoing, also past a restart" {
   tab = open_tab("/?round=1")
   ride(tab, "..>.<")
   hold_z(tab, 2)
-  expect score(tab)[0] == "2"
+  expect score(tab).moves == 2
   tab.press("r")
   hold_z(tab, 1)
-  expect score(tab)[0] == "1"
+  expect score(tab).moves == 1
 }
 
 test "the same round on other deadlines ends the offer too" {
@@ -193,7 +195,7 @@ test "the same round on other deadlines ends the offer too" {
   choose_round(tab, 1)
   tab.back()
   tab.press("z")
-  expect heading(tab)[0] == "Round 1 of 12, tighter by 4" and score(tab)[0] == "0"
+  expect heading(tab)[0] == "Round 1 of 12, tighter by 4" and score(tab).moves == 0
   expect tab.stored_keys(:local).is_empty()
 }
 
@@ -206,5 +208,5 @@ test "a jam that's left before it's found ends the offer too" {
   expect tab.is_visible("Finding a jam…")
   tab.back()
   tab.press("z")
-  expect heading(tab)[1] == "First Shift" and score(tab)[0] == "0"
+  expect heading(tab)[1] == "First Shift" and score(tab).moves == 0
 }

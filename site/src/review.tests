@@ -1,7 +1,7 @@
 import test_tabs { css, open_tab, role, wait }
 import ./player {
-  SilentSpeaker, choose_round, commentary, dues, finish_thinking, heading, hint, marks, open_review,
-  ride, rider_at, score, slow_route, tap_mark,
+  Score, SilentSpeaker, choose_round, commentary, dues, finish_thinking, heading, hint, marks,
+  open_review, ride, rider_at, score, slow_route, step_back, step_on, tap_mark,
 }
 import ./screen { drawn_in }
 import ./model { Cell }
@@ -16,16 +16,16 @@ test "a delivered ride's review opens at its first slip, steps to the end, and g
   finish_thinking(tab)
   expect marks(tab) == "✓ ✓ ✓ ✓ ✓ ✓ ✓ +1 ✓ ✓ +1 ✓ ✓ ✓"
   expect tab.texts(css(".mark.costly small")) == ["8", "11"]
-  expect score(tab)[0] == "7" and rider_at(tab, 6, 6) and dues(tab)[2] == "17 moves left"
+  expect score(tab).moves == 7 and rider_at(tab, 6, 6) and dues(tab)[2] == "17 moves left"
   expect commentary(tab) == "Move 8 (wait) cost 1 move. Better: ride up."
   expect tab.count(css(drawn_in(".target.hinted", Cell { x: 6, y: 5 }))) == 1
   tab.press("right")
   expect commentary(tab) == "Move 9 (up) lost no time." and tab.count(css(".hinted")) == 0
   tap_mark(tab, 11)
-  expect score(tab)[0] == "10" and tab.name_of(css(".mark[aria-current]")) == commentary(tab)
+  expect score(tab).moves == 10 and tab.name_of(css(".mark[aria-current]")) == commentary(tab)
   expect commentary(tab) == "Move 11 (wait) cost 1 move. Better: ride left."
-  ride(tab, ">>>>>")
-  expect score(tab)[0] == "14" and commentary(tab) == "End of the ride."
+  step_on(tab, 5)
+  expect score(tab).moves == 14 and commentary(tab) == "End of the ride."
   expect tab.count(css(".outcome")) == 0 and tab.is_disabled("Later")
   tab.press("escape")
   expect tab.is_visible(role(:img, "2 of 3 stars")) and Speaker.play.calls.size == 14
@@ -38,7 +38,7 @@ test "a cold ride's review opens at the move that lost it, and the riding keys d
   expect tab.is_disabled("Review") and tab.screen() == start
   ride(tab, ".".repeat(11))
   open_review(tab)
-  expect score(tab)[0] == "2" and marks(tab) == "✓ ✓ × – – – – – – – –"
+  expect score(tab).moves == 2 and marks(tab) == "✓ ✓ × – – – – – – – –"
   expect tab.count(css(".mark.free")) == 2 and tab.count(css(".mark.losing")) == 1
   expect tab.count(css(".mark.late")) == 8
   expect commentary(tab) == "Move 3 (wait) lost the ride. Better: ride left."
@@ -55,10 +55,10 @@ test "a cold ride's review opens at the move that lost it, and the riding keys d
   }
 
   tab.reload()
-  expect score(tab)[0] == "11" and tab.is_visible("The noodles went cold")
+  expect score(tab).moves == 11 and tab.is_visible("The noodles went cold")
   tab.click(css(".outcome button", text: "Review"))
   finish_thinking(tab)
-  expect score(tab)[0] == "2" and Speaker.play.calls.size == 11
+  expect score(tab).moves == 2 and Speaker.play.calls.size == 11
 }
 
 test "a tap on the map does nothing in a review, though it rides before and after" {
@@ -67,12 +67,12 @@ test "a tap on the map does nothing in a review, though it rides before and afte
     tab.point_at(css(".board"), 700.0, 500.0)
     tab.pointer_down()
     tab.pointer_up()
-    expect (score(tab)[0] == "0") == is_reviewing
+    expect (score(tab).moves == 0) == is_reviewing
     open_review(tab)
   }
 
   tab.press("v")
-  expect score(tab)[0] == "2"
+  expect score(tab).moves == 2
 }
 
 test "the path has just the moves so far, and is split at a tunnel" {
@@ -107,10 +107,10 @@ test "Earlier and Later step by one move, and a held arrow goes on stepping" {
   tab.click("Later")
   expect commentary(tab) == "Move 3 (right) lost no time."
   tab.click("Earlier")
-  expect score(tab)[0] == "1"
+  expect score(tab).moves == 1
   tab.key_down("right")
   tab.key_repeat("right")
-  expect score(tab)[0] == "3" and dues(tab)[0] == "✓ on move 3"
+  expect score(tab).moves == 3 and dues(tab)[0] == "✓ on move 3"
 }
 
 test "V that's held down opens a review, or closes it, just once" {
@@ -130,7 +130,8 @@ test "every way out of a review returns to the ride as it was, with any card" {
   before = tab.screen()
   for way in ["v", "escape", "Close", "Rounds"] {
     open_review(tab)
-    ride(tab, "<>>")
+    step_back(tab, 1)
+    step_on(tab, 2)
     expect tab.is_visible("Your ride")
     match way {
       "Close" => tab.click("Close")
@@ -147,7 +148,7 @@ test "a reload in a delivered ride's review opens the round afresh, with its sco
   ride(tab, slow_route)
   open_review(tab)
   tab.reload()
-  expect score(tab) == ["0", "12", "14"] and not tab.is_visible("Your ride")
+  expect score(tab) == Score { moves: 0, par: 12, best: 14 } and not tab.is_visible("Your ride")
 }
 
 test "Escape in a dialog closes only that, and another round closes the review" {
@@ -160,18 +161,19 @@ test "Escape in a dialog closes only that, and another round closes the review" 
   choose_round(tab, 2)
   expect heading(tab)[1] == "Oncoming" and not tab.is_visible("Your ride")
   tab.back()
-  expect score(tab)[0] == "3" and not tab.is_visible("Your ride")
+  expect score(tab).moves == 3 and not tab.is_visible("Your ride")
 }
 
 test "a review that's being judged can be stepped through, and then doesn't jump" {
-  (keys, during, after) = each((">", "1", "1"), ("><", "0", "0"), ("", "0", "7"), ("<", "0", "7"))
+  (on, back, during, after) = each((1, 0, 1, 1), (1, 1, 0, 0), (0, 0, 0, 7), (0, 1, 0, 7))
   tab = open_tab("/?round=1")
   ride(tab, slow_route)
   tab.press("v")
-  ride(tab, keys)
-  expect commentary(tab) == "Reading the traffic…" and score(tab)[0] == during
+  step_on(tab, on)
+  step_back(tab, back)
+  expect commentary(tab) == "Reading the traffic…" and score(tab).moves == during
   finish_thinking(tab)
-  expect score(tab)[0] == after
+  expect score(tab).moves == after
 }
 
 test "a mark can be tapped before it's judged, and the review then stays there" {
@@ -182,7 +184,7 @@ test "a mark can be tapped before it's judged, and the review then stays there" 
   tap_mark(tab, number)
   expect marks(tab) == ["?"; 14].join(" ")
   finish_thinking(tab)
-  expect score(tab)[0] == "{number - 1}"
+  expect score(tab).moves == number - 1
 }
 
 test "a review that's left while it's being judged has nothing more to say" {
@@ -210,12 +212,12 @@ test "a review stops the route, and is of the player's own ride" {
   wait(each(0s, 4s))
   open_review(tab)
   wait(2s)
-  expect score(tab)[0] == "0" and marks(tab) == "✓ ✓ ✓"
+  expect score(tab).moves == 0 and marks(tab) == "✓ ✓ ✓"
   expect commentary(tab) == "Move 1 (wait) lost no time."
   tab.press("v")
-  expect score(tab)[0] == "3" and tab.is_visible("Show route")
+  expect score(tab).moves == 3 and tab.is_visible("Show route")
   tab.click("Undo")
-  expect score(tab)[0] == "2"
+  expect score(tab).moves == 2
 }
 
 test "a review stops Rewind where it has got to" {
@@ -223,11 +225,11 @@ test "a review stops Rewind where it has got to" {
   ride(tab, ".".repeat(11))
   tab.click("Rewind")
   wait(400ms)
-  reached = score(tab)[0]
+  reached = score(tab).moves
   open_review(tab)
   wait(5s)
   tab.press("v")
-  expect score(tab)[0] == reached and reached != "11" and reached != "2"
+  expect score(tab).moves == reached and reached != 11 and reached != 2
 }
 
 test "a review stops a hint, whether it's ready or not" {
@@ -246,14 +248,14 @@ test "Ride from here takes back the later moves for good, and leaves the score" 
   ride(tab, slow_route)
   open_review(tab)
   tab.click("Ride from here")
-  expect score(tab) == ["7", "12", "14"] and not tab.is_visible("Your ride")
+  expect score(tab) == Score { moves: 7, par: 12, best: 14 } and not tab.is_visible("Your ride")
   expect tab.count(css(".outcome")) == 0 and Speaker.play.calls.size == 14
   tab.reload()
-  expect score(tab) == ["7", "12", "14"]
+  expect score(tab) == Score { moves: 7, par: 12, best: 14 }
   ride(tab, "^<<<v")
-  expect score(tab) == ["12", "12", "12"]
+  expect score(tab) == Score { moves: 12, par: 12, best: 12 }
   open_review(tab)
-  expect score(tab)[0] == "0" and commentary(tab) == "Move 1 (wait) lost no time."
+  expect score(tab).moves == 0 and commentary(tab) == "Move 1 (wait) lost no time."
   before = tab.screen()
   tab.press("left")
   expect tab.screen() == before
@@ -266,7 +268,7 @@ test "Ride from here leaves just what that many Undos would, even before the jud
   for _ in kept..14 { other.press("z") }
   ride(tab, slow_route)
   tab.press("v")
-  ride(tab, ">".repeat(kept))
+  step_on(tab, kept)
   tab.click("Ride from here")
   wait(5s)
   key = "ride-the-gap.moves.round-1"
@@ -278,9 +280,9 @@ test "a review that takes nothing back leaves another tab's later ride kept" {
   ride(first, "..>")
   open_review(first)
   ride(second, "<")
-  ride(first, ">>>")
+  step_on(first, 3)
   first.click(each("Close", "Ride from here"))
-  expect score(first)[0] == "3" and score(open_tab("/?round=1"))[0] == "1"
+  expect score(first).moves == 3 and score(open_tab("/?round=1")).moves == 1
 }
 
 test "the key explains the path in a review, and only there" {

@@ -1,7 +1,7 @@
 // A damaged score counts as none, and harms no other.
 import test_tabs { BrowserTab, css, open_blank_tab }
 import ./helpers { moves }
-import ./player { SilentSpeaker, follow, heading, ride, score, slow_route }
+import ./player { Score, SilentSpeaker, follow, heading, ride, score, slow_route }
 import ./sound
 
 with test_tabs, sound.Speaker = SilentSpeaker {}
@@ -26,23 +26,23 @@ fn stars(tab: BrowserTab) -> List<Int> {
 
 test "a damaged score counts as none until a win replaces it, and the next round's stays" {
   tab = open_with(`"Oncoming":16,"First Shift":` + each("-3", "0", "11", "12.5", `"x"`))
-  expect heading(tab)[1] == "First Shift" and score(tab) == ["0", "12"]
+  expect heading(tab)[1] == "First Shift" and score(tab) == Score { moves: 0, par: 12 }
   expect stars(tab) == [0, 3, 0]
   ride(tab, slow_route)
-  expect score(tab) == ["14", "12", "14"]
+  expect score(tab) == Score { moves: 14, par: 12, best: 14 }
   tab.reload()
-  expect score(tab) == ["0", "12", "14"]
+  expect score(tab) == Score { moves: 0, par: 12, best: 14 }
   tab.visit("/?round=2")
-  expect score(tab) == ["0", "16", "16"]
+  expect score(tab) == Score { moves: 0, par: 16, best: 16 }
 }
 
 test "a score on par stands, before and after a slower win" {
   tab = open_with(`"Oncoming":16,"First Shift":12`)
   expect heading(tab)[1] == "Hold the Line"
   tab.visit("/?round=1")
-  expect score(tab) == ["0", "12", "12"]
+  expect score(tab) == Score { moves: 0, par: 12, best: 12 }
   ride(tab, slow_route)
-  expect score(tab) == ["14", "12", "12"]
+  expect score(tab) == Score { moves: 14, par: 12, best: 12 }
 }
 
 type Offset = Int where -20 <= it <= 20
@@ -92,7 +92,7 @@ const pars = [12, 16, 18]
 fn expect_bests(tab: BrowserTab, bests: [Int?]) {
   for i, best in bests {
     tab.visit("/?round={i + 1}")
-    expect score(tab).get(2)?.to_int() == best
+    expect score(tab).best == best
   }
 
   expect stars(tab) == [0, 1, 2].map(i => match bests[i].map(best => best - pars[i]) {
@@ -157,17 +157,17 @@ test "a score that's repeated or nested deeply leaves the others alone" {
 
 test "a jam's score goes by the jam's own par, and outlasts another round's win" {
   set_time_limit(120s)
-  (number, shown) = each((29, "0 30"), (30, "0 30 30"))
+  (number, best): (Int, Int?) = each((29, none), (30, some(30)))
   tab = open_with(`"First Shift":"x","Jam 20270109":` + "{number}")
   ride(tab, slow_route)
   follow(tab, "/?jam=20270109&tighter=2")
-  expect score(tab).join(" ") == shown
+  expect score(tab) == Score { moves: 0, par: 30, best }
 }
 
 test "an address that names no round opens the first without a score, or round 1 if all have one" {
   members = levels.map(level => "\"{level.name}\":{level.route.size}")
   tab = open_with(members.join(","))
-  expect heading(tab)[0] == "Round 1 of 12" and score(tab) == ["0", "12", "12"]
+  expect heading(tab)[0] == "Round 1 of 12" and score(tab) == Score { moves: 0, par: 12, best: 12 }
   tab.store(:local, "ride-the-gap.scores", saved_text((members[..4] + members[5..]).join(",")))
   tab.visit("/")
   expect heading(tab)[0] == "Round 5 of 12"
@@ -182,5 +182,5 @@ test "a score may have an exponent or other members beside it, but can't be in a
   tab = open_blank_tab()
   tab.store(:local, "ride-the-gap.scores", text)
   tab.visit("/?round=1")
-  expect score(tab).get(2)?.to_int() == best
+  expect score(tab).best == best
 }

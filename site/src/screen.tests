@@ -78,7 +78,7 @@ pub fn expect_position(tab: BrowserTab, position: Position) {
   }
 
   expect dues(tab) == [0, 1, 2].map(door => due(position, door))
-  expect score(tab)[0] == "{position.clock}"
+  expect score(tab).moves == position.clock
 }
 
 fn headline(position: Position) -> List<Text> {

@@ -204,7 +204,7 @@ fn Session.take(edit self, step: Step) {
 // Comparing the whole map is slow, so this leaves out the taxis.
 fn Session.expect_progress(self) {
   rider = @position().street.rider()
-  expect rider_at(@tab, rider.x, rider.y) and score(@tab)[0] == "{@moves.size}"
+  expect rider_at(@tab, rider.x, rider.y) and score(@tab).moves == @moves.size
   expect @tab.is_disabled("Undo") == (@moves.is_empty() and @offer is none)
   expect @tab.is_disabled("Restart") == @moves.is_empty()
 }
@@ -215,7 +215,7 @@ fn play_session(number: Int, steps: [Step], tighter_by: Size = 0) {
     session.take(step)
     expect_shown(session.tab, session.position())
     session.expect_progress()
-    expect score(session.tab).get(2)?.to_int() == session.best
+    expect score(session.tab).best == session.best
   }
 }
 

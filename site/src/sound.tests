@@ -1,5 +1,5 @@
 import test_tabs { open_tab }
-import ./player { SilentSpeaker, first_route, ride, score }
+import ./player { Score, SilentSpeaker, first_route, ride, score }
 
 with test_tabs
 
@@ -25,7 +25,7 @@ test "the sound stays off after a reload, until it's turned on" with Speaker = S
 test "the real speaker plays without stopping the ride" {
   tab = open_tab("/")
   ride(tab, "^..>")
-  expect score(tab)[0] == "3"
+  expect score(tab).moves == 3
 }
 
 test "the move on which the food goes cold sounds like a loss" with Speaker = SilentSpeaker {} {
@@ -39,5 +39,5 @@ test "the sound button leaves the scores alone" with Speaker = SilentSpeaker {} 
   tab.click("Turn sound off")
   tab.click("Turn sound on")
   tab.reload()
-  expect score(tab) == ["0", "12", "12"]
+  expect score(tab) == Score { moves: 0, par: 12, best: 12 }
 }

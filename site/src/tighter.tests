@@ -2,8 +2,9 @@
 import test_tabs { BrowserTab, becomes_true, css, open_tab, role }
 import ./levels { levels }
 import ./player {
-  SilentSpeaker, all_stored, choose_round, commentary, dues, finish_planning, finish_thinking,
-  first_route, follow, heading, hint, open_review, ride, score, second_slow_route, slow_route,
+  Score, SilentSpeaker, all_stored, choose_round, commentary, dues, finish_planning,
+  finish_thinking, first_route, follow, heading, hint, open_review, ride, score, second_slow_route,
+  slow_route,
 }
 import ./sound { Speaker }
 
@@ -20,7 +21,7 @@ test "Tighter builds up from one win to the next, through a reload and Back" {
   ride(tab, first_route)
   tab.click("Tighter")
   expect tab.address() == "/?round=1&tighter=2" and heading(tab)[0] == "Round 1 of 12, tighter by 2"
-  expect score(tab) == ["0", "12", "12"]
+  expect score(tab) == Score { moves: 0, par: 12, best: 12 }
   expect_moves_left(tab, [13, 17, 22])
   ride(tab, slow_route)
   expect tab.is_visible(role(:img, "2 of 3 stars"))
@@ -31,7 +32,7 @@ test "Tighter builds up from one win to the next, through a reload and Back" {
   expect_moves_left(tab, [11, 15, 20])
   tab.back()
   expect_moves_left(tab, [13, 17, 22])
-  expect score(tab) == ["0", "12", "12"]
+  expect score(tab) == Score { moves: 0, par: 12, best: 12 }
 }
 
 test "Tighter is offered until fewer than two moves are left to spare" {
@@ -50,7 +51,7 @@ test "Tighter is offered until fewer than two moves are left to spare" {
   ride(tab, levels[number - 1].route)
   expect tab.is_visible(role(:img, "3 of 3 stars")) and not tab.is_visible("Tighter")
   tab.click("Ride again")
-  expect tab.address() == last and score(tab)[0] == "0"
+  expect tab.address() == last and score(tab).moves == 0
 }
 
 test "Tighter opens the same jam at once, with the ride that's kept there" {
@@ -61,7 +62,8 @@ test "Tighter opens the same jam at once, with the ride that's kept there" {
   follow(tab, "/?jam=20270109")
   ride(tab, "....>>^>^^.v>>>>>>^.v<.v<>>vvvvv")
   tab.click("Tighter")
-  expect tab.address() == "/?jam=20270109&tighter=2" and score(tab) == ["3", "30", "32"]
+  expect tab.address() == "/?jam=20270109&tighter=2"
+    and score(tab) == Score { moves: 3, par: 30, best: 32 }
   expect_moves_left(tab, [19, 30, 10])
 }
 
@@ -75,7 +77,7 @@ test "each tightness keeps a ride of its own, and a restart stays on its deadlin
   tab = open_tab("/?round=1")
   ride(tab, "..>")
   tab.visit("/?round=1&tighter=4")
-  expect heading(tab) == ["Round 1 of 12, tighter by 4", "First Shift"] and score(tab)[0] == "0"
+  expect heading(tab) == ["Round 1 of 12, tighter by 4", "First Shift"] and score(tab).moves == 0
   ride(tab, ".".repeat(11))
   expect tab.is_visible("The noodles went cold")
   tab.reload()
@@ -85,16 +87,16 @@ test "each tightness keeps a ride of its own, and a restart stays on its deadlin
   expect tab.stored(:local, "ride-the-gap.moves.tighter-4.round-1") == ".".repeat(11)
   choose_round(tab, 1)
   expect tab.address() == "/?round=1"
-    and score(tab)[0] == "3"
+    and score(tab).moves == 3
     and heading(tab)[0] == "Round 1 of 12"
   tab.visit("/?round=1&tighter=4")
-  expect score(tab)[0] == "11"
+  expect score(tab).moves == 11
   tab.click("Try again")
   expect_moves_left(tab, [11, 15, 20])
   tab.press("z")
   tab.click("Rewind")
   finish_thinking(tab)
-  expect score(tab)[0] == "3" and tab.address() == "/?round=1&tighter=4"
+  expect score(tab).moves == 3 and tab.address() == "/?round=1&tighter=4"
 }
 
 test "hints, reviews and copied links go by the tighter deadlines" {
@@ -102,7 +104,7 @@ test "hints, reviews and copied links go by the tighter deadlines" {
   ride(tab, "....")
   expect hint(tab) == "No route from here is fast enough.Rewind"
   open_review(tab)
-  expect score(tab)[0] == "2" and tab.is_visible("The path so far")
+  expect score(tab).moves == 2 and tab.is_visible("The path so far")
   expect commentary(tab) == "Move 3 (wait) cost 1 move. Better: ride right."
   tab.press("right")
   expect commentary(tab) == "Move 4 (wait) lost the ride. Better: ride right."
@@ -117,12 +119,13 @@ test "a tighter win has the round's stars and Best, and the next round has its u
   tab = open_tab("/?round=2&tighter=6")
   expect_moves_left(tab, [8, 13, 20])
   ride(tab, second_slow_route)
-  expect score(tab) == ["20", "16", "20"] and tab.is_visible(role(:img, "1 of 3 stars"))
+  expect score(tab) == Score { moves: 20, par: 16, best: 20 }
+    and tab.is_visible(role(:img, "1 of 3 stars"))
   tab.click("Next round")
   expect tab.address() == "/?round=3"
   expect_moves_left(tab, [20, 25, 33])
   tab.visit("/?round=2")
-  expect score(tab) == ["0", "16", "20"]
+  expect score(tab) == Score { moves: 0, par: 16, best: 20 }
 }
 
 test "a random jam has its usual deadlines, even after a tighter ride" {
@@ -137,9 +140,9 @@ test "a random jam has its usual deadlines, even after a tighter ride" {
 test "closing or refusing a shared ride stays on its deadlines" {
   tab = open_tab("/")
   follow(tab, "/?round=2&tighter=6&ride=ddrwdwuuwrwlwwlwwllu")
-  expect tab.is_visible("Shared ride") and score(tab)[0] == "3"
+  expect tab.is_visible("Shared ride") and score(tab).moves == 3
   tab.click("Close")
-  expect tab.address() == "/?round=2&tighter=6" and score(tab) == ["0", "16"]
+  expect tab.address() == "/?round=2&tighter=6" and score(tab) == Score { moves: 0, par: 16 }
   expect_moves_left(tab, [8, 13, 20])
   follow(tab, "/?round=2&tighter=7&ride=ddrwdwuuwrwlwwlwwllu")
   expect commentary(tab) == "That link's ride can't be ridden here."
@@ -167,7 +170,7 @@ test "a number that can't be used opens the usual round, without any shared ride
   too_large: List<Text> = ["13", "13&ride=ww", "15", "9223372036854775807", "9".repeat(5000)]
   for number in malformed + too_large {
     follow(tab, "/?round=1&tighter={number}")
-    expect tab.address() == "/?round=1" and score(tab)[0] == "3" and tab.count(css(".review")) == 0
+    expect tab.address() == "/?round=1" and score(tab).moves == 3 and tab.count(css(".review")) == 0
     expect commentary(tab) == refusal and heading(tab)[0] == "Round 1 of 12"
     expect all_stored(tab) == stored
   }
@@ -183,7 +186,7 @@ test "a jam can be tightened by up to five moves, and its route still delivers" 
   set_time_limit(120s)
   tab = open_tab("/")
   follow(tab, "/?jam=20270109&tighter=2")
-  expect heading(tab)[0] == "Daily jam, tighter by 2" and score(tab) == ["0", "30"]
+  expect heading(tab)[0] == "Daily jam, tighter by 2" and score(tab) == Score { moves: 0, par: 30 }
   expect_moves_left(tab, [22, 33, 13])
   ride(tab, "..")
   expect all_stored(tab) == [("ride-the-gap.moves.tighter-2.jam-20270109", "..")]
@@ -191,5 +194,5 @@ test "a jam can be tightened by up to five moves, and its route still delivers" 
   tab.click("Show route")
   expect becomes_true(30s, () => tab.count(css(".ticket.served")) == 3)
   follow(tab, "/?jam=20270109&tighter=6")
-  expect tab.address() == "/?jam=20270109" and commentary(tab) == refusal and score(tab)[0] == "0"
+  expect tab.address() == "/?jam=20270109" and commentary(tab) == refusal and score(tab).moves == 0
 }

@@ -51,7 +51,7 @@ test "a click beside the rider rides there, and a click on the rider waits" {
   tab.click(css(".target.west"))
   tab.click(css(".target.wait"))
   tab.click(css(".target.west"))
-  expect rider_at(tab, 6, 5) and score(tab)[0] == "2"
+  expect rider_at(tab, 6, 5) and score(tab).moves == 2
   expect commentary(tab) == "There's a taxi in the way."
 }
 
