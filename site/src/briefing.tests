@@ -1,8 +1,8 @@
 // No tip or caption is false when its round opens.
 import clock { FakeClock }
-import test_tabs { BrowserTab, css, open_blank_tab, open_tab, role, wait }
+import test_tabs { css, open_tab, role, wait }
 import ./levels { levels }
-import ./player { SilentSpeaker, finish_planning, follow, heading, open_review, ride, score }
+import ./player { SilentSpeaker, finish_planning, heading, open_page, open_review, ride, score }
 import ./sound
 
 with test_tabs, sound.Speaker = SilentSpeaker {}
@@ -50,6 +50,18 @@ test "whatever a round's tip counts is right, at every tightness" {
   }
 }
 
+test "today's jam is numbered by the date, and tomorrow brings another" {
+  tab = open_tab("/")
+  for _ in 0..2 {
+    tab.click("Rounds")
+    tab.click("Today's jam")
+    finish_planning(tab)
+    date = "{Clock.now()}".first_bytes(10).replace("-", "")
+    expect heading(tab) == ["Today's jam", "Jam {date}"]
+    wait(24h)
+  }
+}
+
 // A test's clock starts on 2027-03-01.
 test "another day's jam is captioned as a daily one" {
   set_time_limit(120s)
@@ -59,27 +71,19 @@ test "another day's jam is captioned as a daily one" {
     (20270230, "Random jam"),
     (54321, "Random jam"),
   )
-  tab = open_tab("/?jam={number}")
-  finish_planning(tab)
+  tab = open_page("/?jam={number}")
   expect heading(tab) == [caption, "Jam {number}"]
 }
 
-// This is 23:50 UTC on 2027-01-09.
+// This is 23:50 on 2027-01-09, since a test's browser is in UTC.
 fn late_evening() -> FakeClock { FakeClock { ms: 1_799_538_600_000 } }
-
-fn open_in_utc(address: Str) -> BrowserTab {
-  tab = open_blank_tab()
-  tab.set_time_zone("UTC")
-  follow(tab, address)
-  tab
-}
 
 const ninths_route = "....>>^>^^.v>>>>>>^.v<.vv>vvvv"
 const tenths_route = "<..<<<v^<<<...vv>><v<<"
 
 test "today's jam is a daily one once it's tightened after midnight" with Clock = late_evening() {
   set_time_limit(120s)
-  tab = open_in_utc("/?jam=20270109")
+  tab = open_page("/?jam=20270109")
   expect heading(tab)[0] == "Today's jam"
   ride(tab, ninths_route)
   wait(20m)
@@ -91,7 +95,7 @@ test "today's jam is a daily one once it's tightened after midnight" with Clock 
 
 test "tomorrow's jam is today's once it's tightened after midnight" with Clock = late_evening() {
   set_time_limit(120s)
-  tab = open_in_utc("/?jam=20270110&tighter=2")
+  tab = open_page("/?jam=20270110&tighter=2")
   expect heading(tab)[0] == "Daily jam, tighter by 2"
   ride(tab, tenths_route)
   wait(20m)
@@ -114,7 +118,7 @@ test "however a jam opens after midnight, its caption goes by the new date"
     with Clock = late_evening() {
   set_time_limit(120s)
   way = Way.all[each(0..Way.all.size)]
-  tab = open_in_utc("/?jam=20270110")
+  tab = open_page("/?jam=20270110")
   match way {
     :back | :forward => {
       ride(tab, tenths_route)
@@ -148,7 +152,7 @@ test "however a jam opens after midnight, its caption goes by the new date"
 test "a caption that's on show outlasts midnight, a review, a restart and Undo"
     with Clock = late_evening() {
   set_time_limit(120s)
-  tab = open_in_utc("/?jam=20270109")
+  tab = open_page("/?jam=20270109")
   always(
     () => heading(tab)[0] == "Today's jam",
     () => {

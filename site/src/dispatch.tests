@@ -1,4 +1,4 @@
-import test_tabs { becomes_true, css, open_blank_tab, open_tab, role, wait }
+import test_tabs { becomes_true, css, open_tab, role, wait }
 import ./player {
   Score, SilentSpeaker, dues, finish_planning, first_route, follow, heading, ride, score,
 }
@@ -46,28 +46,6 @@ test "an address that names no round opens the first unfinished one" {
   expect heading(tab)[1] == "Oncoming"
 }
 
-test "the best score is kept, and a worse one doesn't replace it" {
-  tab = open_tab("/?round=1")
-  ride(tab, "..>.<<v^<<<..v")
-  expect tab.is_visible("14 moves. It can be done in 12.")
-  tab.click("Ride again")
-  ride(tab, "..>.<<v^<<<...v")
-  expect tab.is_visible(role(:img, "1 of 3 stars"))
-  tab.reload()
-  expect score(tab) == Score { moves: 0, par: 12, best: 14 }
-  tab.click("Rounds")
-  expect tab.count(css(".level:first-child .earned")) == 2 and tab.count(css(".earned")) == 2
-}
-
-test "two tabs keep each other's scores" {
-  first = open_tab("/?round=1")
-  second = open_tab("/?round=2")
-  ride(first, first_route)
-  ride(second, levels[1].route)
-  first.click("Rounds")
-  expect first.count(css(".level .earned")) == 6
-}
-
 test "choosing the open round starts it again once it's delivered" {
   tab = open_tab("/?round=1")
   ride(tab, first_route)
@@ -89,20 +67,6 @@ test "a jam's address gives another browser the same jam, and its route delivers
   tab.click("Show route")
   expect becomes_true(30s, () => tab.count(css(".ticket.served")) == 3)
   expect score(tab).moves == score(tab).par
-}
-
-test "today's jam is numbered by the date, and tomorrow brings another" {
-  tab = open_blank_tab()
-  tab.set_time_zone("UTC")
-  tab.visit("/")
-  for _ in 0..2 {
-    tab.click("Rounds")
-    tab.click("Today's jam")
-    finish_planning(tab)
-    date = "{Clock.now()}".first_bytes(10).replace("-", "")
-    expect heading(tab) == ["Today's jam", "Jam {date}"]
-    wait(24h)
-  }
 }
 
 test "leaving while a jam is being planned drops the jam" {
@@ -161,15 +125,6 @@ test "any whole number in the address is a jam, which a reload keeps" {
   expect tab.screen() == before
 }
 
-test "scores that can't be read don't stop the game, or the next score from being kept" {
-  tab = open_tab("/?round=1")
-  tab.store(:local, "ride-the-gap.scores", each("", "[", `{"fewest_moves":{"First Shift":"x"}}`))
-  tab.reload()
-  ride(tab, first_route)
-  tab.reload()
-  expect score(tab) == Score { moves: 0, par: 12, best: 12 }
-}
-
 test "a fragment that's added to the address doesn't wipe the ride" {
   tab = open_tab("/?round=1")
   ride(tab, "..>")
@@ -195,17 +150,6 @@ test "Back and Forward between two addresses of one round keep the ride" {
   expect tab.address() == link and score(tab).moves == 2
   tab.forward()
   expect tab.address() == "/?{kind}={number}" and score(tab).moves == 2
-}
-
-test "a player whose score can't be saved is told so, and keeps the earlier ones" {
-  tab = open_tab("/?round=1")
-  ride(tab, first_route)
-  tab.click("Next round")
-  tab.set_storage_full(true)
-  ride(tab, levels[1].route)
-  expect tab.has_text(css("body"), "couldn't be saved")
-  tab.visit("/?round=1")
-  expect score(tab) == Score { moves: 0, par: 12, best: 12 }
 }
 
 test "a jam in the address comes before a round, unless it isn't a number" {

@@ -2,6 +2,8 @@ import ./notation
 import ./streets { Dish, Heading, Spot, Streets }
 import ./traffic { Move, Traffic }
 
+pub type LevelNumber = Int where 1 <= it <= 12
+
 pub fn street(text: Str) -> Traffic { notation.read_traffic(text) else panic("not a street") }
 
 pub fn moves(text: Str) -> List<Move> { notation.read_route(text) else panic("not a route") }

@@ -1,4 +1,4 @@
-import ./helpers { moves }
+import ./helpers { LevelNumber, moves }
 import ./jams { first_jam }
 import ./levels { levels }
 import ./ride { Ride }
@@ -98,10 +98,8 @@ fn expect_judged_rightly(round: Round, route: [Move]) {
   }
 }
 
-type Level = Int where 1 <= it <= 12
-
 test "a ride with detours is judged as by a hint in every position" (
-  number: Level,
+  number: LevelNumber,
   detours: Detours,
 ) {
   set_time_limit(120s)

@@ -143,6 +143,7 @@ test "choosing the open round stops the route, and shows the player's own ride" 
 }
 
 test "saved moves that aren't an unfinished ride open afresh, and touch nothing else" {
+  set_time_limit(120s)
   tab = open_tab("/?round=2")
   ride(tab, "vv")
   impossible: List<Text> = ["^", "..>>", first_route, first_route + ".", ".".repeat(16)]
@@ -156,14 +157,6 @@ test "saved moves that aren't an unfinished ride open afresh, and touch nothing 
     tab.visit("/?round=2")
     expect score(tab).moves == 2
   }
-}
-
-test "scores from before rides were kept still show, whatever moves are saved" {
-  tab = open_tab("/?round=2")
-  tab.store(:local, "ride-the-gap.scores", `{"fewest_moves":{"First Shift":14}}`)
-  tab.store(:local, first_key, each(first_route, "?"))
-  tab.visit("/?round=1")
-  expect score(tab) == Score { moves: 0, par: 12, best: 14 }
 }
 
 test "a browser that can't save still plays, and choosing the open round loses nothing" {

@@ -1,35 +1,35 @@
 // The page has to be playable in a window of any shape. These tests run in Chromium.
-import test_tabs { BoundingBox, BrowserTab, css, open_blank_tab, open_tab, wait }
+import test_tabs { BoundingBox, BrowserTab, css, open_tab, wait }
 import ./controls { names }
-import ./helpers { moves }
+import ./helpers { LevelNumber, moves }
 import ./levels { levels }
 import ./player {
-  SilentSpeaker, commentary, finish_planning, finish_thinking, hint, open_review, ride, score,
-  second_slow_route, slow_route,
+  SilentSpeaker, commentary, finish_planning, finish_thinking, hint, open_page, open_review, ride,
+  score, scores_text, second_slow_route, slow_route,
 }
 import ./sound
 
 with test_tabs, sound.Speaker = SilentSpeaker {}
 
-// This round has the tallest kind of map.
-fn open_in(width: Int, height: Int) -> BrowserTab {
-  tab = open_tab("/?round=7")
-  tab.resize(width, height)
-  tab
-}
+const tallest_map = "/?round=7"
 
 test "a phone on its side can show the whole map" {
-  expect open_in(740, 360).bounding_box(css(".board")).height <= 360.0
+  tab = open_page(tallest_map)
+  tab.resize(740, 360)
+  expect tab.bounding_box(css(".board")).height <= 360.0
 }
 
 test "nothing runs off the side of the narrowest phone" {
-  expect not open_in(320, 568).overflows_horizontally(css("html"))
+  tab = open_page(tallest_map)
+  tab.resize(320, 568)
+  expect not tab.overflows_horizontally(css("html"))
 }
 
 // The widths include both sides of each change of layout.
 test "any window can show the whole map at a usable size, with nothing off the side" {
   set_time_limit(120s)
-  tab = open_in(1280, 800)
+  tab = open_page(tallest_map)
+  tab.resize(1280, 800)
   for width in [320, 359, 360, 568, 799, 800, 1024, 1920] {
     for height in [320, 400, 568, 800, 1200] {
       tab.resize(width, height)
@@ -41,7 +41,8 @@ test "any window can show the whole map at a usable size, with nothing off the s
 }
 
 test "on a phone, Stop appears just where Show route was tapped" {
-  tab = open_in(390, 800)
+  tab = open_page(tallest_map)
+  tab.resize(390, 800)
   button = tab.bounding_box("Show route")
   tab.click("Show route")
   expect tab.bounding_box("Stop") == button
@@ -50,7 +51,8 @@ test "on a phone, Stop appears just where Show route was tapped" {
 test "the buttons stay where they are, whatever the page has to say" {
   set_time_limit(120s)
   (width, height) = each((320, 900), (390, 900), (1280, 900), (640, 360), (360, 640))
-  tab = open_in(width, height)
+  tab = open_page(tallest_map)
+  tab.resize(width, height)
   tab.set_frame_rate(4)
   buttons = tab.bounding_box(css(".controls"))
   always(
@@ -124,25 +126,19 @@ fn expect_all_in_sight_in_wide_windows(tab: BrowserTab) {
   }
 }
 
-// Buttons are larger on a touch screen.
-fn open_on_device(address: Str, has_touch: Bool) -> BrowserTab {
-  tab = open_blank_tab()
-  if has_touch { tab.add_touch_screen() }
-  tab.visit(address)
-  tab
-}
-
 test "any wide window shows all that a rider needs, with the longest tip or the longest name" {
   set_time_limit(120s)
-  tab = open_on_device(each("/?round=1", "/?jam=-9223372036854775808"), each(false, true))
-  tab.store(:local, "ride-the-gap.scores", `{"fewest_moves":{"Jam -9223372036854775808":30}}`)
-  finish_planning(tab)
+  tab = open_page(
+    each("/?round=1", "/?jam=-9223372036854775808"),
+    has_touch: each(false, true),
+    scores: scores_text(`"Jam -9223372036854775808":30`),
+  )
   expect_all_in_sight_in_wide_windows(tab)
 }
 
 test "a small map holds either card with all of its buttons, and Review is in sight beside it" {
   set_time_limit(120s)
-  tab = open_on_device("/?round=1", each(false, true))
+  tab = open_page("/?round=1", has_touch: each(false, true))
   ride(tab, each(slow_route, ".".repeat(15)))
   wait(2s)
   for (width, height) in [(320, 568), (640, 360)] {
@@ -156,7 +152,7 @@ test "a small map holds either card with all of its buttons, and Review is in si
 
 test "a tighter win's four buttons are in sight and apart, on a phone either way up" {
   set_time_limit(120s)
-  tab = open_on_device("/?round=2&tighter=6", each(false, true))
+  tab = open_page("/?round=2&tighter=6", has_touch: each(false, true))
   ride(tab, second_slow_route)
   wait(2s)
   for (width, height) in [(640, 360), (390, 800), (320, 568)] {
@@ -172,10 +168,7 @@ test "a tighter win's four buttons are in sight and apart, on a phone either way
 test "a tighter caption takes no more room than the usual one, and keeps clear of Best" {
   set_time_limit(120s)
   (usual, spare) = each(("/?round=3", 15), ("/?round=12", 3), ("/?jam=54321", 5))
-  tab = open_tab(usual)
-  finish_planning(tab)
-  scores = `{"fewest_moves":{"Hold the Line":20,"Rush Hour":34,"Jam 54321":30}}`
-  tab.store(:local, "ride-the-gap.scores", scores)
+  tab = open_page(usual, scores: scores_text(`"Hold the Line":20,"Rush Hour":34,"Jam 54321":30`))
   sizes = [(320, 568), (390, 800), (640, 360), (800, 600), (1280, 800)]
   var places = List<List<BoundingBox>>()
   for address in [usual, "{usual}&tighter={spare}"] {
@@ -195,7 +188,7 @@ test "a tighter caption takes no more room than the usual one, and keeps clear o
 
 test "any wide window shows all that a rider needs, with Rewind or the longest line" {
   set_time_limit(120s)
-  tab = open_on_device("/?round=7", each(false, true))
+  tab = open_page("/?round=7", has_touch: each(false, true))
   tab.set_frame_rate(4)
   ride(tab, "...")
   expect hint(tab).ends_with("Rewind")
@@ -219,7 +212,7 @@ fn expect_review_in_sight(tab: BrowserTab, marks: Int, width: Int, height: Int) 
 
 test "a review fits a phone either way up, even while it confirms a copy" {
   set_time_limit(120s)
-  tab = open_on_device("/?round=12", each(false, true))
+  tab = open_page("/?round=12", has_touch: each(false, true))
   ride(tab, "..<v...>vvv>>^v<<<...>>>>v>.vv><<<v")
   open_review(tab)
   expect score(tab).moves == 27
@@ -239,18 +232,17 @@ test "any wide window shows the whole review of a round's longest ride" {
   (number, has_touch) = each((12, false), (12, true), (1, true), (3, true))
   level = levels[number - 1]
   longest = level.route[..level.route.size - 1] + ".".repeat(level.slack + 1)
-  tab = open_on_device("/?round={number}", has_touch)
+  tab = open_page("/?round={number}", has_touch: has_touch)
   ride(tab, longest)
   open_review(tab)
   for (width, height) in wide_windows() { expect_review_in_sight(tab, longest.size, width, height) }
 }
 
-type Level = Int where 1 <= it <= 12
 type Height = Int where 360 <= it <= 1400
 type Excess = Int where 0 <= it <= 1400
 
 test "a wide window of any size shows all that a rider needs" (
-  number: Level,
+  number: LevelNumber,
   height: Height,
   excess: Excess,
 ) {
@@ -276,15 +268,14 @@ const short_phones: List<(Int, Int)> = [(360, 550), (375, 553), (390, 664), (600
 test "a short phone held upright shows all that a rider needs" {
   set_time_limit(120s)
   address = each("/?round=1", "/?round=12", "/?round=12&tighter=2", "/?jam=20270109")
-  tab = open_on_device(address, each(false, true))
-  finish_planning(tab)
+  tab = open_page(address, has_touch: each(false, true))
   for (width, height) in short_phones { expect_playable_upright(tab, width, height) }
 }
 
 test "on a short phone, the buttons stay still for a whole ride, and the card's are in sight" {
   set_time_limit(120s)
   (width, height) = short_phones[each(0..short_phones.size)]
-  tab = open_on_device("/?round=12", each(false, true))
+  tab = open_page("/?round=12", has_touch: each(false, true))
   tab.resize(width, height)
   tab.set_frame_rate(4)
   buttons = tab.bounding_boxes(css(".controls button"))
@@ -310,15 +301,17 @@ fn expect_playable_in_upright_windows(tab: BrowserTab) {
 
 test "any upright window shows all that a rider needs, with the widest map or the longest name" {
   set_time_limit(120s)
-  tab = open_on_device(each("/?round=1", "/?jam=-9223372036854775808&tighter=5"), each(false, true))
-  tab.store(:local, "ride-the-gap.scores", `{"fewest_moves":{"Jam -9223372036854775808":30}}`)
-  finish_planning(tab)
+  tab = open_page(
+    each("/?round=1", "/?jam=-9223372036854775808&tighter=5"),
+    has_touch: each(false, true),
+    scores: scores_text(`"Jam -9223372036854775808":30`),
+  )
   expect_playable_in_upright_windows(tab)
 }
 
 test "any upright window shows all that a rider needs, with Rewind or the longest line" {
   set_time_limit(120s)
-  tab = open_on_device("/?round=7", each(false, true))
+  tab = open_page("/?round=7", has_touch: each(false, true))
   tab.set_frame_rate(4)
   ride(tab, "...")
   expect hint(tab).ends_with("Rewind")
@@ -332,7 +325,7 @@ type UprightWidth = Int where 360 <= it <= 1100
 type UprightExcess = Int where 0 <= it <= 500
 
 test "an upright window of any size shows all that a rider needs" (
-  number: Level,
+  number: LevelNumber,
   width: UprightWidth,
   excess: UprightExcess,
 ) {
@@ -343,7 +336,7 @@ test "an upright window of any size shows all that a rider needs" (
 // A scrollbar takes no room on a touch screen, so the widths there are exact.
 test "an upright window's riding buttons take two rows just if it's short, and not too narrow" {
   set_time_limit(120s)
-  tab = open_on_device("/?round=12", true)
+  tab = open_page("/?round=12", has_touch: true)
   for (width, height, has_two_rows, map_width) in [
     (360, 550, true, 302.0),
     (412, 739, true, 393.0),
@@ -359,7 +352,7 @@ test "an upright window's riding buttons take two rows just if it's short, and n
 
 test "a wide window's orders are in a row just if it's short, with the buttons beside the map" {
   set_time_limit(120s)
-  tab = open_on_device("/?round=12", true)
+  tab = open_page("/?round=12", has_touch: true)
   for (height, is_row, map_width) in [(599, true, 458.0), (600, false, 408.0)] {
     tab.resize(800, height)
     [first, second, third] = tab.bounding_boxes(css(".ticket")) else panic("not three orders")

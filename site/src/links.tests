@@ -2,7 +2,7 @@
 import test_tabs { css, open_tab, wait }
 import ./player {
   Score, SilentSpeaker, all_stored, choose_round, commentary, finish_thinking, first_route, follow,
-  heading, marks, ride, score, step_on, tap_mark,
+  heading, marks, ride, score, second_slow_route, step_on, tap_mark,
 }
 import ./sound { Speaker }
 
@@ -115,7 +115,7 @@ test "a link that names no round opens the first unfinished one, without its rid
 
 test "Copy link copies the round's whole address with every move, and says so" {
   tab = open_tab(each("/?round=2", "/?from=chat&round=02#top"))
-  ride(tab, "vv>.v.^^.>.<..<..<<^")
+  ride(tab, second_slow_route)
   tab.press("v")
   expect not tab.is_visible("Link copied.")
   tab.click("Copy link")

@@ -1,6 +1,21 @@
 // What the page tests share: steps that a player takes, and ways to read the screen.
-import test_tabs { BrowserTab, becomes_true, css }
+import test_tabs { BrowserTab, becomes_true, css, open_blank_tab }
 import ./sound { Cue, Speaker }
+
+// Opens a tab, and waits for its round. `scores` is the text that the browser has saved for them.
+pub fn open_page(address: Str, has_touch: Bool = false, scores: Str? = none) -> BrowserTab {
+  tab = open_blank_tab()
+  if has_touch { tab.add_touch_screen() }
+  if scores is some(text) { store_scores(tab, text) }
+  follow(tab, address)
+  tab
+}
+
+// Players' browsers hold these, so a change to the key or the text has to be deliberate.
+pub fn store_scores(tab: BrowserTab, text: Str) { tab.store(:local, "ride-the-gap.scores", text) }
+
+// The members are written as in `"First Shift":14,"Oncoming":16`.
+pub fn scores_text(members: Str) -> Text { `{"fewest_moves":{` + members + "}}" }
 
 // Presses the key for each move, in the notation of notation.stet.
 pub fn ride(tab: BrowserTab, route: Str) {

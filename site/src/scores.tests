@@ -1,19 +1,62 @@
-// A damaged score counts as none, and harms no other.
-import test_tabs { BrowserTab, css, open_blank_tab }
+// Each round's best score is kept. A damaged one counts as none, and harms no other.
+import test_tabs { BrowserTab, css, open_tab, role }
 import ./helpers { moves }
-import ./player { Score, SilentSpeaker, follow, heading, ride, score, slow_route }
+import ./player {
+  Score, SilentSpeaker, first_route, follow, heading, open_page, ride, score, scores_text,
+  slow_route, store_scores,
+}
 import ./sound
 
 with test_tabs, sound.Speaker = SilentSpeaker {}
 
-fn saved_text(members: Str) -> Text { `{"fewest_moves":{` + members + "}}" }
+test "the best score is kept, and a worse one doesn't replace it" {
+  tab = open_tab("/?round=1")
+  ride(tab, "..>.<<v^<<<..v")
+  expect tab.is_visible("14 moves. It can be done in 12.")
+  tab.click("Ride again")
+  ride(tab, "..>.<<v^<<<...v")
+  expect tab.is_visible(role(:img, "1 of 3 stars"))
+  tab.reload()
+  expect score(tab) == Score { moves: 0, par: 12, best: 14 }
+  tab.click("Rounds")
+  expect tab.count(css(".level:first-child .earned")) == 2 and tab.count(css(".earned")) == 2
+}
 
-// Opens an address that names no round, in a browser that has these members saved as its scores.
-fn open_with(members: Str) -> BrowserTab {
-  tab = open_blank_tab()
-  tab.store(:local, "ride-the-gap.scores", saved_text(members))
-  tab.visit("/")
-  tab
+test "two tabs keep each other's scores" {
+  first = open_tab("/?round=1")
+  second = open_tab("/?round=2")
+  ride(first, first_route)
+  ride(second, levels[1].route)
+  first.click("Rounds")
+  expect first.count(css(".level .earned")) == 6
+}
+
+test "a player whose score can't be saved is told so, and keeps the earlier ones" {
+  tab = open_tab("/?round=1")
+  ride(tab, first_route)
+  tab.click("Next round")
+  tab.set_storage_full(true)
+  ride(tab, levels[1].route)
+  expect tab.has_text(css("body"), "couldn't be saved")
+  tab.visit("/?round=1")
+  expect score(tab) == Score { moves: 0, par: 12, best: 12 }
+}
+
+test "scores from before rides were kept still show, whatever moves are saved" {
+  tab = open_tab("/?round=2")
+  store_scores(tab, `{"fewest_moves":{"First Shift":14}}`)
+  tab.store(:local, "ride-the-gap.moves.round-1", each(first_route, "?"))
+  tab.visit("/?round=1")
+  expect score(tab) == Score { moves: 0, par: 12, best: 14 }
+}
+
+test "scores that can't be read don't stop the game, or the next score from being kept" {
+  tab = open_tab("/?round=1")
+  store_scores(tab, each("", "[", `{"fewest_moves":{"First Shift":"x"}}`))
+  tab.reload()
+  ride(tab, first_route)
+  tab.reload()
+  expect score(tab) == Score { moves: 0, par: 12, best: 12 }
 }
 
 // Returns the stars that Rounds shows for each of the first three rounds.
@@ -25,7 +68,10 @@ fn stars(tab: BrowserTab) -> List<Int> {
 }
 
 test "a damaged score counts as none until a win replaces it, and the next round's stays" {
-  tab = open_with(`"Oncoming":16,"First Shift":` + each("-3", "0", "11", "12.5", `"x"`))
+  tab = open_page(
+    "/",
+    scores: scores_text(`"Oncoming":16,"First Shift":` + each("-3", "0", "11", "12.5", `"x"`)),
+  )
   expect heading(tab)[1] == "First Shift" and score(tab) == Score { moves: 0, par: 12 }
   expect stars(tab) == [0, 3, 0]
   ride(tab, slow_route)
@@ -37,7 +83,7 @@ test "a damaged score counts as none until a win replaces it, and the next round
 }
 
 test "a score on par stands, before and after a slower win" {
-  tab = open_with(`"Oncoming":16,"First Shift":12`)
+  tab = open_page("/", scores: scores_text(`"Oncoming":16,"First Shift":12`))
   expect heading(tab)[1] == "Hold the Line"
   tab.visit("/?round=1")
   expect score(tab) == Score { moves: 0, par: 12, best: 12 }
@@ -122,7 +168,7 @@ test "each round goes by its own saved score, before and after a win" (
   set_time_limit(120s)
   (members, bests) = written([first, second, third])
   jobs = [1, 2, 3].map(level_job)
-  var scores = read_scores(saved_text(members)) else panic("the scores are unreadable")
+  var scores = read_scores(scores_text(members)) else panic("the scores are unreadable")
   expect jobs.map(job => scores.best(job)) == bests
 
   var trip = Trip(jobs[0])
@@ -140,7 +186,7 @@ test "the page shows each round's own saved score, before and after a win" {
     [Entry.junk(:object), Entry.quoted(0), Entry.whole(3)],
   )
   (members, bests) = written(entries)
-  tab = open_with(members)
+  tab = open_page("/", scores: scores_text(members))
   expect tab.address() == "/?round={(bests.find_where(best => best is none) else 3) + 1}"
   expect_bests(tab, bests)
   tab.visit("/?round=1")
@@ -150,7 +196,7 @@ test "the page shows each round's own saved score, before and after a win" {
 
 test "a score that's repeated or nested deeply leaves the others alone" {
   damage = each(`1,"First Shift":2`, "[".repeat(5000) + "]".repeat(5000))
-  tab = open_with(`"First Shift":` + damage + `,"Oncoming":16`)
+  tab = open_page("/", scores: scores_text(`"First Shift":` + damage + `,"Oncoming":16`))
   ride(tab, slow_route)
   expect_bests(tab, [14, 16, none])
 }
@@ -158,7 +204,7 @@ test "a score that's repeated or nested deeply leaves the others alone" {
 test "a jam's score goes by the jam's own par, and outlasts another round's win" {
   set_time_limit(120s)
   (number, best): (Int, Int?) = each((29, none), (30, some(30)))
-  tab = open_with(`"First Shift":"x","Jam 20270109":` + "{number}")
+  tab = open_page("/", scores: scores_text(`"First Shift":"x","Jam 20270109":` + "{number}"))
   ride(tab, slow_route)
   follow(tab, "/?jam=20270109&tighter=2")
   expect score(tab) == Score { moves: 0, par: 30, best }
@@ -166,9 +212,9 @@ test "a jam's score goes by the jam's own par, and outlasts another round's win"
 
 test "an address that names no round opens the first without a score, or round 1 if all have one" {
   members = levels.map(level => "\"{level.name}\":{level.route.size}")
-  tab = open_with(members.join(","))
+  tab = open_page("/", scores: scores_text(members.join(",")))
   expect heading(tab)[0] == "Round 1 of 12" and score(tab) == Score { moves: 0, par: 12, best: 12 }
-  tab.store(:local, "ride-the-gap.scores", saved_text((members[..4] + members[5..]).join(",")))
+  store_scores(tab, scores_text((members[..4] + members[5..]).join(",")))
   tab.visit("/")
   expect heading(tab)[0] == "Round 5 of 12"
 }
@@ -179,8 +225,6 @@ test "a score may have an exponent or other members beside it, but can't be in a
     (`{"note":1,"fewest_moves":{"First Shift":15}}`, some(15)),
     (`{"fewest_moves":[12]}`, none),
   )
-  tab = open_blank_tab()
-  tab.store(:local, "ride-the-gap.scores", text)
-  tab.visit("/?round=1")
+  tab = open_page("/?round=1", scores: text)
   expect score(tab).best == best
 }

@@ -7,7 +7,7 @@ import ./levels { Level, levels }
 import ./model { Position }
 import ./player {
   SilentSpeaker, choose_round, commentary, finish_thinking, hint, open_review, rider_at, score,
-  tap_mark,
+  second_slow_route, tap_mark,
 }
 import ./round { Round }
 import ./screen { drawn_in, expect_position, expect_shown, remark, start_of }
@@ -220,14 +220,14 @@ fn play_session(number: Int, steps: [Step], tighter_by: Size = 0) {
 }
 
 // The later levels' searches would take too long.
-type EarlyLevel = Int where 1 <= it <= 6
+type EarlyLevelNumber = Int where 1 <= it <= 6
 type Steps = List<Step> where it.size <= 12
 
 // Each of the early levels has at least this many moves to spare.
 type Tightness = Int where 1 <= it <= 5
 
 test "a session agrees with a plain list of moves" (
-  number: EarlyLevel,
+  number: EarlyLevelNumber,
   tighter_by: Tightness?,
   steps: Steps,
 ) {
@@ -282,7 +282,7 @@ test "a ride of any kind that one press has cleared agrees with the model, whate
 
 test "a review agrees with the model at every position, on the way out and back" {
   set_time_limit(120s)
-  (number, route) = each((2, "vv>.v.^^.>.<..<..<<^"), (9, ">v...v.v><^" + ".".repeat(20)))
+  (number, route) = each((2, second_slow_route), (9, ">v...v.v><^" + ".".repeat(20)))
   var session = Session { tab: open_tab("/?round={number}"), number }
   session.ride(moves(route))
   verdicts = session.verdicts()
@@ -308,10 +308,10 @@ test "a rider who has dawdled tries every way out, with or without a hint" {
 }
 
 // With so few rounds, two tabs are often on the same one.
-type SharedLevel = Int where 1 <= it <= 2
+type SharedLevelNumber = Int where 1 <= it <= 2
 type Side = left | right
 type SharedTightness = Int where 0 <= it <= 2
-type TabStep = take(Side, Step) | choose(Side, SharedLevel) | tighten(Side, SharedTightness)
+type TabStep = take(Side, Step) | choose(Side, SharedLevelNumber) | tighten(Side, SharedTightness)
 type TabSteps = List<TabStep> where it.size <= 12
 
 // Two tabs share a browser, in which each tightness of a round keeps the moves that were changed
