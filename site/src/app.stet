@@ -27,10 +27,10 @@ claim never uses scores.record except [game.play]
 // The kept ride only changes with a move, Undo, Rewind, a restart or "Ride from here".
 claim never uses kept_rides.save except [
   game.play,
-  game.take_back,
+  game.undo,
   game.rewind,
-  game.start_over,
-  game.take_back_to,
+  game.restart,
+  game.ride_from,
 ]
 
 // Only a key, a button or a tap on the map makes a move. Which keys do is only tested.
@@ -41,12 +41,15 @@ claim never uses game.play except [commands.press, controls.PadButton, StreetMap
 claim never uses sound.play except [game.play]
 
 // Moves are only made again when their round is opened, or a restart is undone.
-claim never uses trip.Trip.resumed except [game.open, game.take_back]
+claim never uses trip.Trip.resumed except [game.open, game.undo]
 
-// Moves are only taken back or dropped by way of these.
-claim never uses trip.Trip.take_back except [game.take_back, game.rewind, game.take_back_to]
-claim never uses trip.Trip.restart except [game.start_over, game.take_back_to]
-claim never uses game.take_back_to except [review.ride_from_here]
+// Only Undo, Rewind and "Ride from here" take moves back, and only Restart and "Ride from here"
+// restart a trip.
+claim never uses trip.Trip.take_back_move except [game.undo, game.rewind, game.ride_from]
+claim never uses trip.Trip.restart except [game.restart, game.ride_from]
+
+// Only a review's button rides from an earlier position.
+claim never uses game.ride_from except [review.ride_from_here]
 claim never uses review.ride_from_here except [review_controls.RideFromHere]
 
 view Page() {

@@ -6,7 +6,7 @@ import ./review
 import ./traffic { Move }
 import ./trip { Trip }
 
-pub type Action = play(Move) | take_back | start_over | hint | review
+pub type Action = play(Move) | undo | restart | hint | review
 
 type ReviewAction = earlier | later | close
 
@@ -16,8 +16,8 @@ pub const commands: List<Command<Action>> = [
   Command { id: :play(:go(:west)), label: "Ride left", keys: "left" },
   Command { id: :play(:go(:east)), label: "Ride right", keys: "right" },
   Command { id: :play(:wait), label: "Wait", keys: "space" },
-  Command { id: :take_back, label: "Undo", keys: "z" },
-  Command { id: :start_over, label: "Restart", keys: "r" },
+  Command { id: :undo, label: "Undo", keys: "z" },
+  Command { id: :restart, label: "Restart", keys: "r" },
   Command { id: :hint, label: "Hint", keys: "h" },
   Command { id: :review, label: "Review", keys: "v" },
 ]
@@ -28,7 +28,7 @@ const aliases: List<Command<Action>> = [
   Command { id: :play(:go(:south)), label: "Ride down", keys: "s" },
   Command { id: :play(:go(:west)), label: "Ride left", keys: "a" },
   Command { id: :play(:go(:east)), label: "Ride right", keys: "d" },
-  Command { id: :take_back, label: "Undo", keys: "mod+z" },
+  Command { id: :undo, label: "Undo", keys: "mod+z" },
 ]
 
 const review_commands: List<Command<ReviewAction>> = [
@@ -45,11 +45,11 @@ pub fn press(key: KeyEvent) {
   action = @listener.press(key, commands + aliases) else return
 
   // A key that's held down a little too long shouldn't use up the clock.
-  if key.repeat and action != :take_back { return }
+  if key.repeat and action != :undo { return }
   match action {
     :play(move) => game.play(move)
-    :take_back => game.take_back()
-    :start_over => game.start_over()
+    :undo => game.undo()
+    :restart => game.restart()
     :hint => game.ask_for_hint()
     :review => review.open_own()
   }
@@ -58,7 +58,7 @@ pub fn press(key: KeyEvent) {
 fn press_in_review(key: KeyEvent) {
   // No key changes the player's ride, or saves anything.
   claim never uses Trip.play
-  claim never uses Trip.take_back
+  claim never uses Trip.take_back_move
   claim never uses Trip.restart
   claim never uses Storage.set
 

@@ -51,7 +51,7 @@ task follow_address {
   restart on asked_source(), router.query("tighter"), router.query("ride")
 
   // No address saves anything, so none changes a kept ride or a score.
-  claim never uses Storage.set except [game.interrupt]  // Stopping Rewind counts as using it.
+  claim never uses Storage.set except [game.interrupt]
 
   // The first unfinished round changes as the player goes on, so it's written into the address,
   // which starts this task again.

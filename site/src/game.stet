@@ -44,7 +44,7 @@ pub fn open(take next: Job) {
   // Opening a round is silent, earns no score and saves nothing.
   claim never uses sound.play
   claim never uses scores.record
-  claim never uses Storage.set except [interrupt]  // Stopping Rewind counts as using it.
+  claim never uses Storage.set except [interrupt]
 
   interrupt()
   @trip = kept_rides.load(next)
@@ -66,25 +66,25 @@ pub fn refuse(reason: Notice) {
 pub fn play(move: Move) {
   if @is_watching { return interrupt() }
   if @ride.status() != :riding { return }
-  was_hopeless = @notice == :hopeless
+  earlier_notice = @notice
   interrupt()
-  if not @trip.play(move) {
-    is_taxi = @ride.traffic.has_taxi(@ride.traffic.target(move))
-    if is_taxi { sound.play(:horn) }
-
-    // A warning that the ride is lost, with its offer to rewind, matters more than the obstacle.
-    if was_hopeless {
-      @notice = :hopeless
-    } else if not @ride.is_trapped() {
-      @notice = if is_taxi { :blocked_by_taxi } else { :blocked_by_wall }
-    }
-
-    return
-  }
-
+  if not @trip.play(move) { return report_blocked(move, earlier_notice) }
   kept_rides.save(@trip)
   if @trip.is_delivered() { scores.record(@trip) }
   sound.play(cue_for(move, @ride))
+}
+
+// Says what's in the way of a move.
+fn report_blocked(move: Move, earlier_notice: Notice?) {
+  is_taxi = @ride.traffic.has_taxi(@ride.traffic.target(move))
+  if is_taxi { sound.play(:horn) }
+
+  // A warning that the ride is lost, with its offer to rewind, matters more than the obstacle.
+  if earlier_notice == :hopeless {
+    @notice = :hopeless
+  } else if not @ride.is_trapped() {
+    @notice = if is_taxi { :blocked_by_taxi } else { :blocked_by_wall }
+  }
 }
 
 fn cue_for(move: Move, after: Ride) -> sound.Cue {
@@ -96,18 +96,19 @@ fn cue_for(move: Move, after: Ride) -> sound.Cue {
   }
 }
 
-pub fn take_back() {
+pub fn undo() {
   if @is_watching { return interrupt() }
   interrupt()
   if @trip.undo() { kept_rides.save(@trip) }
 }
 
-pub fn take_back_to(clock: Size) {
+// This is "Ride from here", for the position after this many moves.
+pub fn ride_from(clock: Size) {
   interrupt()
-  if @trip.take_back_to(clock) { kept_rides.save(@trip) }
+  if @trip.ride_from(clock) { kept_rides.save(@trip) }
 }
 
-pub fn start_over() {
+pub fn restart() {
   interrupt()
   if @trip.restart() { kept_rides.save(@trip) }
 }
@@ -117,7 +118,7 @@ pub action ask_for_hint() {
   skip if running
 
   // A hint makes no move, takes none back and starts no new ride.
-  claim Trip.play never called and Trip.take_back never called and Trip.new never called
+  claim Trip.play never called and Trip.take_back_move never called and Trip.new never called
   claim kept_rides.save never called
 
   if @ride.status() != :riding or rewind.running or @is_watching { return }
@@ -136,7 +137,7 @@ pub action rewind() {
   @notice = none
   clock = @ride.clock
   while @has_moved and await think() == :no_route {
-    if @trip.take_back() { kept_rides.save(@trip) }
+    if @trip.take_back_move() { kept_rides.save(@trip) }
     await sleep(150ms)
   }
 
@@ -146,7 +147,7 @@ pub action rewind() {
 pub fn toggle_watching() {
   // Watching makes no move, takes none back and opens no round.
   claim never uses Trip.play
-  claim never uses Trip.take_back except [interrupt]  // Stopping Rewind counts as using it.
+  claim never uses Trip.take_back_move except [interrupt]
   claim never uses open
   claim never uses Trip.restart
   claim never uses Storage.set except [interrupt]
@@ -184,6 +185,10 @@ fn think() -> Answer {
 }
 
 // Advice is about one position, so it's dropped as soon as the player does something else.
+//
+// This takes no move back and saves nothing, yet claims that rule those out have to let it off.
+// That's because `never uses` counts any mention of an action, even `rewind.stop()`, as a use of
+// all that the action does. So no claim would notice if more were added here.
 pub fn interrupt() {
   ask_for_hint.stop()
   rewind.stop()

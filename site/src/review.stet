@@ -40,10 +40,9 @@ pub fn open_shared(letters: Str) -> Bool {
 }
 
 fn open(route: [Move], is_shared: Bool) -> Bool {
-  // Opening and judging a review leave the player's ride alone, and save nothing. Stopping Rewind
-  // counts as using what it does.
+  // Opening and judging a review leave the player's ride alone, and save nothing.
   claim never uses Trip.play
-  claim never uses Trip.take_back except [game.interrupt]
+  claim never uses Trip.take_back_move except [game.interrupt]
   claim never uses Trip.restart
   claim never uses Storage.set except [game.interrupt]
 
@@ -61,7 +60,7 @@ pub fn close() {
 
 pub fn ride_from_here() {
   if not @is_open or @is_shared { return }
-  game.take_back_to(@clock)
+  game.ride_from(@clock)
   close()
 }
 

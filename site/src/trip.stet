@@ -105,13 +105,14 @@ pub fn Trip.undo(edit self) -> Bool {
     @moves == old @dropped
   }
 
-  if @dropped.is_empty() { return @take_back() }
+  if @dropped.is_empty() { return @take_back_move() }
   self = Trip.resumed(@job, @dropped)
   true
 }
 
 // Goes back to the position that the latest move was made from. Returns false if there was none.
-pub fn Trip.take_back(edit self) -> Bool {
+// Undo, Rewind and "Ride from here" are all made of this step.
+pub fn Trip.take_back_move(edit self) -> Bool {
   claim result == not old @moves.is_empty()
   claim @job == old @job and @moves == (old @moves)[..max(0, old @moves.size - 1)]
 
@@ -121,8 +122,9 @@ pub fn Trip.take_back(edit self) -> Bool {
   true
 }
 
-// Takes back every move after this many, which for 0 is a restart. Returns false if there was none.
-pub fn Trip.take_back_to(edit self, clock: Size) -> Bool {
+// This is "Ride from here", which keeps just this many moves. Returns false if there were no more.
+// From the start it's a restart, since one Undo has to bring back a ride that one press cleared.
+pub fn Trip.ride_from(edit self, clock: Size) -> Bool {
   claim result == (old @moves.size > clock)
   claim @job == old @job and @moves == (old @moves)[..min(clock, old @moves.size)]
 
@@ -135,10 +137,10 @@ pub fn Trip.take_back_to(edit self, clock: Size) -> Bool {
     @dropped.is_empty()
   }
 
+  if @moves.size <= clock { return false }
   if clock == 0 { return @restart() }
-  has_later_moves = @moves.size > clock
-  while @moves.size > clock { _ = @take_back() }
-  has_later_moves
+  while @moves.size > clock { _ = @take_back_move() }
+  true
 }
 
 // A move and then Undo give back the very position that the move was made from.
@@ -157,7 +159,7 @@ pub fn undo_cancels_clearing(trip: Trip, is_from_review: Bool, restarts: Size) -
   claim result
 
   var later = trip
-  _ = if is_from_review { later.take_back_to(0) } else { later.restart() }
+  _ = if is_from_review { later.ride_from(0) } else { later.restart() }
   for _ in 0..restarts {
     invariant later.job == trip.job and later.dropped == trip.moves
 

@@ -15,10 +15,10 @@ pub view Controls() {
       <PadButton move={:go(:south)} label="Down"><Icon name={icons.arrow_down}/></PadButton>
     </div>
     <div class="tools">
-      <button aria-label="Undo" disabled={not game.can_undo} on.click={game.take_back()}>
+      <button aria-label="Undo" disabled={not game.can_undo} on.click={game.undo()}>
         <Icon name={icons.undo_2}/>"Undo"<KeyCaps keys="z"/>
       </button>
-      <button aria-label="Restart" disabled={not game.has_moved} on.click={game.start_over()}>
+      <button aria-label="Restart" disabled={not game.has_moved} on.click={game.restart()}>
         <Icon name={icons.rotate_ccw}/>"Restart"<KeyCaps keys="r"/>
       </button>
       <button

@@ -38,7 +38,7 @@ view Delivered() {
       }
     </p>
     <div class="row">
-      <button on.click={game.start_over()}>"Ride again"</button>
+      <button on.click={game.restart()}>"Ride again"</button>
       if @tighter is some(job) {
         <button on.click={dispatch.go_to(job.id)}>"Tighter"</button>
       }
@@ -64,7 +64,7 @@ view Cold() {
     <h2>"The {@names.join(" and the ")} went cold"</h2>
     <p>"Rewind to the last moment when you could still make it, or set off afresh."</p>
     <div class="row">
-      <button on.click={game.start_over()}>"Try again"</button>
+      <button on.click={game.restart()}>"Try again"</button>
       <button on.click={review.open_own()}>"Review"</button>
       <button class="primary" autofocus on.click={game.rewind()}>"Rewind"</button>
     </div>
