@@ -55,7 +55,7 @@ task follow_address {
 
   // The first unfinished round changes as the player goes on, so it's written into the address,
   // which starts this task again.
-  source = asked_source() else return router.replace("?round={scores.next_level()}")
+  source = asked_source() else return router.replace("?round={scores.first_unfinished_level()}")
   review.close()
 
   usual = match source {

@@ -1,4 +1,8 @@
 // The fewest moves in which each round has been finished, kept in the browser.
+//
+// A saved score counts as none in two cases. `whole_scores` leaves out one that isn't a whole
+// number. One that's below par is read, and `Scores.best` passes over it, because a jam's par isn't
+// known until the jam has been made up.
 import json { Json }
 import storage
 import ./job { Job, level_job }
@@ -10,10 +14,16 @@ Scores is Json
 
 live saved = storage.slot("ride-the-gap.scores", Scores {}, from_text: read_scores)
 
-fn read_scores(text: Str) -> Scores? { json.try_decode<Scores>(try without_damaged_scores(text)) }
+// The scores are written out and decoded again, and not just put in a Scores, for the sake of
+// saved/. `stet check` accepts that what browsers hold is still read only if it sees a Scores being
+// decoded (`stet doc SCHEMAS`).
+fn read_scores(text: Str) -> Scores? {
+  json.try_decode<Scores>(json.fill(`{"fewest_moves": ?}`, try whole_scores(text)))
+}
 
-// Drops each score that isn't a whole number, since one would make them all unreadable.
-fn without_damaged_scores(text: Str) -> Text? {
+// Reads each score by itself, since decoding them together would refuse them all for one bad one.
+fn whole_scores(text: Str) -> Map<Text, Int>? {
+  // Without these, one score that's repeated, or nested very deeply, would lose all of the others.
   options = json.Options { allow_duplicates: true, keep_deeper_raw: true }
   document = json.parse_with(text, options) catch _ { return none }
   var whole = Map<Text, Int>()
@@ -21,9 +31,10 @@ fn without_damaged_scores(text: Str) -> Text? {
     if whole_number(member.value) is some(moves) { whole[member.name] = moves }
   }
 
-  json.fill(`{"fewest_moves": ?}`, whole)
+  whole
 }
 
+// `decimal` takes 14.0 and 1.4e1, but also a long number in quotes, which has to be ruled out.
 fn whole_number(node: json.Node) -> Int? {
   if node.value() is not :number(_) { return none }
   node.decimal(Int.min_value(), Int.max_value(), 0) catch _ { none }
@@ -61,8 +72,8 @@ fn Scores.add(edit self, trip: Trip) {
   @fewest_moves[trip.job.name] = min(clock, @best(trip.job) else clock)
 }
 
-// Returns the number of the first level that hasn't been finished, or 1 if they all have.
-pub fn next_level() -> Int {
+// Returns the level's number, or 1 if they've all been finished.
+pub fn first_unfinished_level() -> Int {
   for number in 1..=levels.size {
     if best(level_job(number)) is none { return number }
   }
