@@ -138,7 +138,7 @@ pub fn leave_review() {
 // Returns the whole address of the ride that's being reviewed.
 pub fn link_to_review() -> Text {
   page = window.origin + window.location.pathname
-  "{page}{address_of(game.job.id)}&ride={notation.write_linked_route(review.moves)}"
+  "{page}{address_of(game.job.id)}&ride={notation.write_route(review.moves, spelling: :link)}"
 }
 
 fn address_of(id: JobId) -> Href {

@@ -12,6 +12,12 @@ const arrows = "^>v<"
 const compass = "NESW"
 const door_numbers = "123"
 
+// These are the ways to write a route. The headings go clockwise from north.
+pub table Spelling | headings: Str | wait: u8 {
+  arrows           | "^>v<"        | '.'
+  link             | "urdl"        | 'w'
+}
+
 pub fn read_traffic(text: Str) -> Traffic? {
   var rows = List<List<Ground>>(), taxis = List<Taxi>(), riders = List<Spot>()
   for y, line in text.lines() {
@@ -46,44 +52,24 @@ fn read_ground(letter: u8) -> Ground? {
 
 fn read_arrow(letter: u8) -> Heading? { Heading.all[try arrows.bytes.find(letter)] }
 
-pub fn read_route(text: Str) -> List<Move>? {
-  claim (result is not none) == every letter in text.bytes { "^>v<.".bytes.has(letter) }
-  claim if result is some(route) { route.map(move_letter) == text.bytes }
+pub fn read_route(text: Str, spelling: Spelling = :arrows) -> List<Move>? {
+  spec letters = if spelling == :arrows { "^>v<." } else { "udlrw" }
+  claim (result is not none) == every letter in text.bytes { letters.bytes.has(letter) }
+  claim if result is some(route) { route.map(move => move_letter(spelling, move)) == text.bytes }
 
   var route = List<Move>()
   for letter in text.bytes {
-    route.push(try all_moves.first_where(move => move_letter(move) == letter))
+    route.push(try all_moves.first_where(move => move_letter(spelling, move) == letter))
   }
 
   route
 }
 
-pub fn write_route(route: [Move]) -> Text {
-  claim read_route(result) == some(route)
+pub fn write_route(route: [Move], spelling: Spelling = :arrows) -> Text {
+  claim read_route(result, spelling: spelling) == some(route)
 
   var text = ""
-  for move in route { text.push(move_letter(move)) }
-
-  text
-}
-
-pub fn read_linked_route(text: Str) -> List<Move>? {
-  claim (result is not none) == every letter in text.bytes { "udlrw".bytes.has(letter) }
-  claim if result is some(route) { route.map(link_letter) == text.bytes }
-
-  var route = List<Move>()
-  for letter in text.bytes {
-    route.push(try all_moves.first_where(move => link_letter(move) == letter))
-  }
-
-  route
-}
-
-pub fn write_linked_route(route: [Move]) -> Text {
-  claim read_linked_route(result) == some(route)
-
-  var text = ""
-  for move in route { text.push(link_letter(move)) }
+  for move in route { text.push(move_letter(spelling, move)) }
 
   text
 }
@@ -113,14 +99,6 @@ fn ground_letter(ground: Ground) -> u8 {
   }
 }
 
-fn move_letter(move: Move) -> u8 {
-  if move is :go(heading) { arrows[Int(heading)] } else { '.' }
-}
-
-table link_letter(move: Move) -> u8 {
-  :wait       => 'w'
-  :go(:north) => 'u'
-  :go(:east)  => 'r'
-  :go(:south) => 'd'
-  :go(:west)  => 'l'
+fn move_letter(spelling: Spelling, move: Move) -> u8 {
+  if move is :go(heading) { spelling.headings[Int(heading)] } else { spelling.wait }
 }

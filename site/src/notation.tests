@@ -23,13 +23,11 @@ test "a malformed street isn't read" {
 expect read_route("^.<") == some([:go(:north), :wait, :go(:west)])
 expect read_route("^x") is none
 
-test "a route is read as it was written" (route: List<Move>) {
-  expect read_route(write_route(route)) == some(route)
-}
+expect read_route("udlrw", spelling: :link) == read_route("^v<>.")
+expect read_route("wU", spelling: :link) is none and read_route("w.", spelling: :link) is none
 
-expect read_linked_route("udlrw") == read_route("^v<>.")
-expect read_linked_route("wU") is none and read_linked_route("w.") is none
-
-test "a link's route is read as it was written" (route: List<Move>) {
-  expect read_linked_route(write_linked_route(route)) == some(route)
+test "a route is read as it was written, in either spelling" (route: List<Move>) {
+  for spelling in Spelling.all {
+    expect read_route(write_route(route, spelling: spelling), spelling: spelling) == some(route)
+  }
 }

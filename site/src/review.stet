@@ -35,7 +35,7 @@ pub fn open_own() { _ = open(game.moves_made, is_shared: false) }
 
 // Returns false if a link's moves aren't a ride on the open round.
 pub fn open_shared(letters: Str) -> Bool {
-  route = notation.read_linked_route(letters) else return false
+  route = notation.read_route(letters, spelling: :link) else return false
   open(route, is_shared: true)
 }
 
