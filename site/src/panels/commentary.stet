@@ -1,10 +1,8 @@
 // The line under the map, which says what just happened and what the rider could do next.
 import ../game { Notice }
-import ../judge { Verdict }
 import ../review
 import ../ride { Ride }
-import ../traffic { Move }
-import ./orders { dish_name }
+import ./wording { dish_name, instruction, judgment }
 
 pub view Commentary() {
   <p class="commentary" role="status">
@@ -46,34 +44,6 @@ fn explain(notice: Notice) -> Text {
     :bad_link => "That link's ride can't be ridden here."
     :bad_deadlines => "Those deadlines can't be used here."
   }
-}
-
-pub fn judgment(number: Int, move: Move, verdict: Verdict) -> Text {
-  outcome = match verdict {
-    :free => "lost no time"
-    :costly(moves, _) => "cost {moves.with_noun("move", "moves")}"
-    :losing(_) => "lost the ride"
-    :late => "came too late"
-  }
-
-  advice = verdict.better().map(better => " Better: {instruction(better).lower_ascii()}.") else ""
-  "Move {number} ({move_name(move)}) {outcome}.{advice}"
-}
-
-table move_name(move: Move) -> Str {
-  :wait       => "wait"
-  :go(:north) => "up"
-  :go(:east)  => "right"
-  :go(:south) => "down"
-  :go(:west)  => "left"
-}
-
-table instruction(move: Move) -> Str {
-  :wait       => "Wait"
-  :go(:north) => "Ride up"
-  :go(:east)  => "Ride right"
-  :go(:south) => "Ride down"
-  :go(:west)  => "Ride left"
 }
 
 fn describe(ride: Ride) -> Text {

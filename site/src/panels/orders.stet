@@ -1,15 +1,9 @@
 // The three tickets, each with a bar that cools as its deadline comes closer.
 import ../picture/dishes { Food }
 import ../ride { Order, Ride }
-import ../streets { Dish }
+import ./wording { dish_name }
 
 const urgent_moves = 3
-
-pub table dish_name(dish: Dish) -> Str {
-  :noodles   => "Noodles"
-  :pizza     => "Pizza"
-  :dumplings => "Dumplings"
-}
 
 pub view Orders(ride: Ride) {
   <ul class="orders" aria-label="Orders">

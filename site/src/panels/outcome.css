@@ -26,12 +26,10 @@
 .outcome p { margin: 0 0 0.4rem; color: var(--quiet); }
 .outcome .row { justify-content: center; }
 
-.stars { color: #8f94c2; line-height: 1; white-space: nowrap; }
-.earned { color: var(--taxi); }
-.outcome .stars { font-size: clamp(2rem, 6vw, 3rem); }
-.outcome .earned { display: inline-block; animation: pop 350ms 550ms backwards; }
-.outcome .earned:nth-child(2) { animation-delay: 700ms; }
-.outcome .earned:nth-child(3) { animation-delay: 850ms; }
+.outcome :global(.stars) { font-size: clamp(2rem, 6vw, 3rem); }
+.outcome :global(.earned) { display: inline-block; animation: pop 350ms 550ms backwards; }
+.outcome :global(.earned:nth-child(2)) { animation-delay: 700ms; }
+.outcome :global(.earned:nth-child(3)) { animation-delay: 850ms; }
 
 @keyframes appear { from { opacity: 0; } }
 @keyframes grow { from { scale: 0; } }

@@ -3,8 +3,9 @@ import ../dispatch
 import ../game
 import ../job { JobId }
 import ../review
-import ../round { Stars, stars_for }
-import ./orders { dish_name }
+import ../round { stars_for }
+import ./star_row { StarRow }
+import ./wording { dish_name }
 
 const tightening_moves = 2
 
@@ -69,15 +70,4 @@ view Cold() {
       <button class="primary" autofocus on.click={game.rewind()}>"Rewind"</button>
     </div>
   </section>
-}
-
-// The two kinds differ in shape, since a high-contrast theme gives them one color.
-pub view StarRow(stars: Stars?) {
-  live count = stars else 0
-
-  <span class="stars" role="img" aria-label="{@count} of 3 stars">
-    for i in 0..3 {
-      if i < @count { <span class="earned">"★"</span> } else { <span>"☆"</span> }
-    }
-  </span>
 }

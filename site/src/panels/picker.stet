@@ -8,7 +8,7 @@ import ../picture/thumbnail { Thumbnail }
 import ../round { stars_for }
 import ../scores
 import ./modal { Modal }
-import ./outcome { StarRow }
+import ./star_row { StarRow }
 
 pub view Picker(on.close) {
   fn choose(source: Source) {

@@ -1,7 +1,7 @@
 // A mark for each move of the ride that's being reviewed.
 import ../judge { Verdict }
 import ../review
-import ./commentary { judgment }
+import ./wording { judgment }
 
 pub view Strip() {
   <div class="strip" role="group" aria-label="The ride's moves">
