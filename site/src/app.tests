@@ -11,6 +11,21 @@ test "the page opens on the first level, with nothing to undo" {
   expect tab.is_disabled("Undo") and tab.is_disabled("Restart")
 }
 
+test "the first ride in README.md goes as it says" {
+  tab = open_tab("/?round=1")
+  for (keys, line) in [
+    ("space space right", "Noodles delivered!"),
+    ("space left left down", "Pizza delivered!"),
+    ("up left left left down", "Dumplings delivered!"),
+  ] {
+    for key in keys.words() { tab.press(key) }
+    expect commentary(tab) == line
+  }
+
+  expect tab.is_visible(role(:img, "3 of 3 stars")) and tab.is_visible("All three, still hot!")
+  expect tab.is_visible("12 moves, and there's no faster way.")
+}
+
 test "the tickets and the doorways count down, and a delivery stops its count" {
   tab = open_tab("/")
   ride(tab, "..>")

@@ -1,4 +1,5 @@
-// A job is a round as it's offered to the player, with its name and its tip.
+// A job is a round as it's offered to the player, with its name and its tip. README.md tells a
+// job from a level, a round, a ride and a trip.
 import time
 import ./levels { levels }
 import ./round { Round }
